@@ -1,0 +1,31 @@
+// The five who fall together.
+
+pub type Diatom = you | pillbox | needle | ribbon | moon
+
+// One value for each diatom.
+pub data Each<T> { you: T, pillbox: T, needle: T, ribbon: T, moon: T }
+
+pub inline fn Each.by<T>(value_for: fn(Diatom) -> T) -> Each<T> {
+  Each {
+    you: value_for(:you),
+    pillbox: value_for(:pillbox),
+    needle: value_for(:needle),
+    ribbon: value_for(:ribbon),
+    moon: value_for(:moon),
+  }
+}
+
+pub fn Each.of<T: Copy>(self, who: Diatom) -> T {
+  match who {
+    :you => @you
+    :pillbox => @pillbox
+    :needle => @needle
+    :ribbon => @ribbon
+    :moon => @moon
+  }
+}
+
+pub fn Diatom.companions(self) -> List<Diatom> { Diatom.all.filter(other => other != self) }
+
+expect Each.by(who => who.name.size).of(:needle) == 6
+expect Diatom.needle.companions() == [:you, :pillbox, :ribbon, :moon]
