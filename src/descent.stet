@@ -1,0 +1,124 @@
+// The true state of a game. Its fields are private, and each diatom gets only a View of it.
+import random
+import ./auction
+import ./diatoms { Diatom, Each }
+import ./ornaments { Ornament }
+import ./purse { Grains, Move, Purse, bearing, most_grains }
+import ./view { Offer, Sale, Sighting, View, depth_count }
+
+pub const fewest_opening_grains = 40
+
+// What waits at one depth, and whom the current favors there in a dead heat.
+type Lot { ornament: Ornament, favored: Diatom }
+
+// What really happened at one depth, and the purses that it left.
+pub data Turn { ornament: Ornament, moves: Each<Move>, winner: Diatom?, purses: Each<Purse> }
+
+pub type Descent { opening: Each<Purse>, lots: List<Lot>, turns: List<Turn> = [] }
+
+pub fn Descent.deal(edit rng: random.Rng) -> Descent {
+  opening = Each.by(_ => Purse { grains: rng.between(fewest_opening_grains, most_grains) })
+  var lots = List<Lot>()
+  for ornament in rng.sample(ornaments.catalog(), depth_count) {
+    lots.push(Lot { ornament, favored: Diatom.all[rng.below(Diatom.all.size)] })
+  }
+
+  Descent { opening, lots }
+}
+
+// Returns none once the seabed is reached.
+pub fn Descent.offer(self) -> Offer? {
+  lot = try @lots.get(@turns.size)
+  Offer { ornament: lot.ornament, next: @lots.get(@turns.size + 1)?.ornament }
+}
+
+fn Descent.purses(self) -> Each<Purse> { @turns.last()?.purses else @opening }
+
+spec fn Descent.last_turn(self) -> Turn {
+  require @turns.size > 0
+
+  @turns[@turns.size - 1]
+}
+
+// Holds the auction at this depth, and lets everyone sink.
+pub fn Descent.play(edit self, moves: Each<Move>) {
+  require @offer() is not none
+  proved require every who: Diatom { @purses().of(who).refusal(moves.of(who)) is none }
+
+  spec before = (old self).purses()
+
+  // The past isn't rewritten, and what's recorded is what was offered and what was done.
+  claim @opening == old @opening and @lots == old @lots and @turns == old @turns + [@last_turn()]
+  claim @last_turn().moves == moves and (old self).offer()?.ornament == @last_turn().ornament
+
+  // Nobody outbid the winner, and an ornament goes unsold only if everyone passed.
+  claim every who: Diatom {
+    moves.of(who).bid <= if @last_turn().winner is some(won) { moves.of(won).bid } else { 0 }
+  }
+
+  // The winner pays exactly the bid, and nobody else gains or loses a grain.
+  claim every who: Diatom {
+    @purses().of(who).grains
+      == before.of(who).grains - (if @last_turn().winner == who { moves.of(who).bid } else { 0 })
+  }
+
+  // Each diatom's tricks are its own, and run their course.
+  claim every who: Diatom {
+    @purses().of(who) == before.of(who).after(moves.of(who), @last_turn().winner == who)
+  }
+
+  lot = @lots[@turns.size]
+  held = @purses()
+  bids = Each.by(who => moves.of(who).bid)
+  winner = auction.winner(bids, Each.by(who => held.of(who).weight()), lot.favored)
+  purses = Each.by(who => held.of(who).after(moves.of(who), winner == who))
+  @turns.push(Turn { ornament: lot.ornament, moves, winner, purses })
+}
+
+pub fn Descent.view(self, who: Diatom) -> View {
+  claim result.who == who and result.purse == @purses().of(who)
+
+  // Where the others float now follows from their weights alone.
+  claim every other: Diatom {
+    result.latest().bearings.of(other)
+      == bearing(@purses().of(who).weight(), @purses().of(other).weight())
+  }
+
+  View {
+    who,
+    purse: @purses().of(who),
+    opening: sighting(@opening, who),
+    sales: @turns.map(turn => {
+      Sale { ornament: turn.ornament, winner: turn.winner, sighting: sighting(turn.purses, who) }
+    }),
+  }
+}
+
+fn sighting(purses: Each<Purse>, who: Diatom) -> Sighting {
+  own_weight = purses.of(who).weight()
+  Sighting {
+    own_weight,
+    bearings: Each.by(other => bearing(own_weight, purses.of(other).weight())),
+  }
+}
+
+spec fn float_alike(a: Each<Purse>, b: Each<Purse>, who: Diatom) -> Bool {
+  a.of(who) == b.of(who) and every other: Diatom {
+    bearing(a.of(who).weight(), a.of(other).weight())
+      == bearing(b.of(who).weight(), b.of(other).weight())
+  }
+}
+
+// If two games had the same winners, and everyone floated in the same places, a diatom can't tell
+// them apart, however the others' purses, tricks and bids differed.
+pub proof fn secrets_are_kept(a: Descent, b: Descent, who: Diatom) {
+  require float_alike(a.opening, b.opening, who)
+  require a.turns.size == b.turns.size
+  require every at in 0..a.turns.size {
+    a.turns[at].ornament == b.turns[at].ornament
+      and a.turns[at].winner == b.turns[at].winner
+      and float_alike(a.turns[at].purses, b.turns[at].purses, who)
+  }
+
+  claim a.view(who) == b.view(who)
+}
