@@ -1,0 +1,38 @@
+import ./views { add_sale, fan_of_ribs, opening_view, rim_of_beads, rim_of_pores, rim_of_spines }
+
+test "longing grows with the set that an ornament would make" {
+  expect longing([], rim_of_pores) == :curious
+  expect longing([rim_of_spines], rim_of_pores) == :keen
+  expect longing([rim_of_spines, rim_of_beads], rim_of_pores) == :smitten
+  expect longing([rim_of_spines, rim_of_beads], fan_of_ribs) == :idle
+}
+
+test "anything is worth the whole purse at the last depth" {
+  var view = opening_view(:moon, 50, :level)
+  expect worth(view, :idle, 50) == 9
+  for _ in 0..11 { add_sale(edit view, fan_of_ribs, none, :level) }
+  expect worth(view, each(Longing.all), 50) == 50
+}
+
+test "oil fools a trusting rival, but not a patient one" {
+  var view = opening_view(:moon, 50, :level)
+  add_sale(edit view, fan_of_ribs, none, :well_above)
+  expect trusting_guesses(view).you == 40
+  expect patient_guesses(view).you == 50
+}
+
+test "a patient rival starts afresh when someone wins, and sees through a trick in time" {
+  var view = opening_view(:moon, 50, :level)
+  add_sale(edit view, fan_of_ribs, :you, :far_above)
+  expect patient_guesses(view).you == 28
+  for _ in 0..2 { add_sale(edit view, fan_of_ribs, none, :well_above) }
+  expect patient_guesses(view).you == 40
+}
+
+test "less is expected from a keen bidder who seems poor" {
+  var view = opening_view(:moon, 50, :level)
+  add_sale(edit view, rim_of_spines, :you, :level)
+  expect expected_bid(view, rim_of_pores, trusting_guesses(view)) == 23
+  add_sale(edit view, fan_of_ribs, none, :well_above)
+  expect expected_bid(view, rim_of_pores, trusting_guesses(view)) == 18
+}
