@@ -1,0 +1,115 @@
+// The four companions and their habits, which are the same in every game.
+import ./diatoms { Diatom, Each }
+import ./ornaments { Ornament }
+import ./purse { Grains, Move }
+import ./reckoning { expected_bid, longing, patient_guesses, trusting_guesses, worth }
+import ./view { Offer, View, depth_count }
+
+// The only chance in a rival's decision: a few grains more or less.
+pub type Whim = Int where 0 <= it <= 3
+
+const most_in_small_bid = 10
+const least_in_big_bid = 15
+
+pub fn choose(view: View, offer: Offer, whim: Whim) -> Move {
+  require view.who != :you and view.sales.size < depth_count
+
+  // Rivals play by the same rules as the player.
+  claim view.purse.refusal(result) is none
+
+  // Old Pillbox bids more than 10 grains only if he took oil at the depth before, and oil is never
+  // a false alarm: he keeps the glass for a big bid, and then makes it.
+  claim if view.who == :pillbox {
+    (result.bid <= 10 or view.purse.guise == :fresh(:oil))
+      and (result.trick is none or (result.trick == :oil and offer.next is not none))
+      and (result.trick is none or view.purse.grains - result.bid >= 15)
+      and (view.purse.guise != :fresh(:oil) or result.bid >= min(15, view.purse.grains))
+  }
+
+  // With nobody above her, Needle spends nothing, and clings to a speck if she can. That is the
+  // only time that she bluffs.
+  spec is_last = every other: Diatom { not view.latest().bearings.of(other).is_above() }
+  claim if view.who == :needle and is_last { result.bid == 0 }
+  claim if view.who == :needle {
+    if is_last and view.purse.guise == :plain {
+      result.trick == :speck
+    } else {
+      result.trick is none
+    }
+  }
+
+  claim if view.who == :ribbon { result.trick is none }
+
+  match view.who {
+    :pillbox => pillbox_move(view, offer, whim)
+    :needle => needle_move(view, offer.ornament, whim)
+    :ribbon => ribbon_move(view, offer.ornament, whim)
+    :moon => moon_move(view, offer.ornament, whim)
+    :you => panic("the player isn't a rival")
+  }
+}
+
+fn pillbox_move(view: View, offer: Offer, whim: Whim) -> Move {
+  usual = usual_bid(view, offer.ornament, trusting_guesses(view), whim)
+  if view.purse.guise == :fresh(:oil) {
+    return Move { bid: affordable(view, max(usual, least_in_big_bid) + whim) }
+  }
+
+  if view.purse.can_trick() and view.purse.grains >= least_in_big_bid {
+    if offer.next is some(next) and tempts_pillbox(view, next, whim) { return Move { trick: :oil } }
+  }
+
+  Move { bid: min(usual, most_in_small_bid) }
+}
+
+fn tempts_pillbox(view: View, next: Ornament, whim: Whim) -> Bool {
+  is_last_chance = view.sales.size == depth_count - 2
+  match longing(view.shell(:pillbox), next) {
+    :idle => is_last_chance
+    :curious => is_last_chance or whim >= 2
+    :keen | :smitten => true
+  }
+}
+
+fn needle_move(view: View, ornament: Ornament, whim: Whim) -> Move {
+  if Diatom.all.any(other => view.latest().bearings.of(other).is_above()) {
+    return Move { bid: usual_bid(view, ornament, trusting_guesses(view), whim) }
+  }
+
+  if view.purse.can_trick() { Move { trick: :speck } } else { Move {} }
+}
+
+// Ribbon never bluffs and never suspects it. She gives way to anyone who seems much richer and is
+// building a set with the ornament.
+fn ribbon_move(view: View, ornament: Ornament, whim: Whim) -> Move {
+  is_daunted = view.who.companions().any(other => {
+    view.latest().bearings.of(other) is :well_below | :far_below
+      and longing(view.shell(other), ornament) is :keen | :smitten
+  })
+
+  if is_daunted { return Move {} }
+  Move { bid: usual_bid(view, ornament, trusting_guesses(view), whim) }
+}
+
+// Little Moon watches patiently, and will pay to spoil another's set of three. She hides a big bid
+// behind a speck, so that her wins look cheap.
+fn moon_move(view: View, ornament: Ornament, whim: Whim) -> Move {
+  guesses = patient_guesses(view)
+  var bid = usual_bid(view, ornament, guesses, whim)
+  if view.who.companions().any(other => longing(view.shell(other), ornament) == :smitten) {
+    bid = max(bid, affordable(view, worth(view, :keen, view.purse.grains) + whim))
+  }
+
+  if bid >= least_in_big_bid and view.purse.can_trick() { return Move { bid, trick: :speck } }
+  Move { bid }
+}
+
+// Bids just enough to beat the others, unless that's well over what the ornament is worth.
+fn usual_bid(view: View, ornament: Ornament, guesses: Each<Grains>, whim: Whim) -> Grains {
+  claim result <= view.purse.grains
+
+  limit = worth(view, longing(view.shell(view.who), ornament), view.purse.grains) * 9 / 8
+  affordable(view, min(limit, expected_bid(view, ornament, guesses) + 1) + whim)
+}
+
+fn affordable(view: View, wish: Int) -> Grains { min(wish, view.purse.grains) }

@@ -1,0 +1,57 @@
+import ./purse { Bearing }
+import ./views { add_sale, fan_of_ribs, opening_view, rim_of_beads, rim_of_pores, rim_of_spines }
+
+fn offer_of(ornament: Ornament) -> Offer { Offer { ornament, next: fan_of_ribs } }
+
+test "Old Pillbox takes oil when he glimpses a match, and then bids big" {
+  var view = opening_view(:pillbox, 40, :level)
+  add_sale(edit view, rim_of_spines, :pillbox, :level)
+  expect choose(view, Offer { ornament: fan_of_ribs, next: rim_of_pores }, 0)
+    == Move { trick: :oil }
+
+  // Without the oil, even a match gets only a small bid.
+  expect choose(view, offer_of(rim_of_pores), 3) == Move { bid: 10 }
+  view.purse.guise = :fresh(:oil)
+  expect choose(view, offer_of(rim_of_pores), 0) == Move { bid: 15 }
+}
+
+test "Needle clings to a speck when she's last, even jointly" {
+  var view = opening_view(:needle, 40, each(Bearing.level, Bearing.well_below))
+  expect choose(view, offer_of(rim_of_pores), 0) == Move { trick: :speck }
+  view.purse.guise = :fading(:speck)
+  expect choose(view, offer_of(rim_of_pores), 0) == Move {}
+}
+
+test "Needle bids again once someone is above her" {
+  var view = opening_view(:needle, 40, :well_below)
+  add_sale(edit view, fan_of_ribs, none, :just_above)
+  expect choose(view, offer_of(rim_of_pores), 0) == Move { bid: 12 }
+}
+
+test "seeming rich frightens Ribbon away from your set" {
+  var view = opening_view(:ribbon, 40, :level)
+  add_sale(edit view, rim_of_spines, :you, :just_below)
+  expect choose(view, offer_of(rim_of_pores), 0) == Move { bid: 12 }
+  add_sale(edit view, fan_of_ribs, none, :well_below)
+  expect choose(view, offer_of(rim_of_pores), 0) == Move {}
+}
+
+test "seeming poor lowers the bid of a rival who wants the same ornament" {
+  var view = opening_view(:ribbon, 40, :level)
+  add_sale(edit view, rim_of_spines, :you, :level)
+  add_sale(edit view, rim_of_beads, :ribbon, :level)
+  var fooled = copy view
+  add_sale(edit view, fan_of_ribs, none, :level)
+  add_sale(edit fooled, fan_of_ribs, none, :well_above)
+  expect choose(view, offer_of(rim_of_pores), 0).bid == 20
+  expect choose(fooled, offer_of(rim_of_pores), 0).bid == 15
+}
+
+test "Little Moon pays to spoil a set of three, and hides the cost" {
+  var view = opening_view(:moon, 40, :level)
+  add_sale(edit view, fan_of_ribs, :moon, :level)
+  expect choose(view, offer_of(rim_of_pores), 0) == Move { bid: 9 }
+  add_sale(edit view, rim_of_spines, :you, :level)
+  add_sale(edit view, rim_of_beads, :you, :level)
+  expect choose(view, offer_of(rim_of_pores), 0) == Move { bid: 19, trick: :speck }
+}
