@@ -2,6 +2,7 @@
 import random
 import ./auction
 import ./diatoms { Diatom, Each }
+import ./judging { Shell }
 import ./ornaments { Ornament }
 import ./purse { Grains, Move, Purse, bearing, most_grains }
 import ./view { Offer, Sale, Sighting, View, depth_count }
@@ -34,7 +35,7 @@ pub fn Descent.offer(self) -> Offer? {
 
 fn Descent.purses(self) -> Each<Purse> { @turns.last()?.purses else @opening }
 
-spec fn Descent.last_turn(self) -> Turn {
+pub spec fn Descent.last_turn(self) -> Turn {
   require @turns.size > 0
 
   @turns[@turns.size - 1]
@@ -121,4 +122,19 @@ pub proof fn secrets_are_kept(a: Descent, b: Descent, who: Diatom) {
   }
 
   claim a.view(who) == b.view(who)
+}
+
+// The whole truth about a finished game.
+pub data Ending { opening: Each<Purse>, turns: List<Turn>, shells: Each<Shell> }
+
+pub fn Descent.ending(self) -> Ending? {
+  // The secrets come out only when there's nothing left to bid for.
+  claim (result is none) == (@offer() is not none)
+
+  if @offer() is not none { return none }
+  shells = Each.by(who => {
+    Shell { ornaments: @view(who).shell(who), grains: @purses().of(who).grains }
+  })
+
+  Ending { opening: @opening, turns: @turns, shells }
 }

@@ -1,0 +1,52 @@
+// A whole game, in which the player's move meets those of the four rivals.
+import random
+import ./descent { Descent, Ending }
+import ./diatoms { Diatom, Each }
+import ./purse { Move }
+import ./rivals { Whim }
+import ./view { Offer, View }
+
+pub type Game { descent: Descent, whims: List<Each<Whim>> }
+
+// All chance is settled here, so the same seed and the same moves give the same game.
+pub fn Game.new(seed: Int) -> Game {
+  var rng = random.new(seed)
+  dealt = Descent.deal(edit rng)
+  whims = List.filled_by(view.depth_count, _ => Each.by(_ => Whim(rng.below(4))))
+  Game { descent: dealt, whims }
+}
+
+pub fn Game.offer(self) -> Offer? { @descent.offer() }
+
+pub fn Game.your_view(self) -> View { @descent.view(:you) }
+
+pub fn Game.ending(self) -> Ending? { @descent.ending() }
+
+// Fails with a Refusal if the player can't make this move.
+pub fn Game.play(edit self, yours: Move) {
+  require @offer() is not none
+
+  // Only a move against the rules is refused, and then nothing changes.
+  claim fails == ((old self).your_view().purse.refusal(yours) is not none)
+  claim if fails { identical(self, old self) }
+
+  // Bids are sealed: each rival's move was settled before the player's was known.
+  claim if succeeds {
+    @descent.last_turn().moves == Each {
+      you: yours,
+      pillbox: (old self).rival_move(:pillbox),
+      needle: (old self).rival_move(:needle),
+      ribbon: (old self).rival_move(:ribbon),
+      moon: (old self).rival_move(:moon),
+    }
+  }
+
+  if @your_view().purse.refusal(yours) is some(refusal) { fail refusal }
+  @descent.play(Each.by(who => if who == :you { yours } else { @rival_move(who) }))
+}
+
+fn Game.rival_move(self, who: Diatom) -> Move {
+  seen = @descent.view(who)
+  offer = @offer() else panic("nothing is offered on the seabed")
+  rivals.choose(seen, offer, @whims[seen.sales.size].of(who))
+}
