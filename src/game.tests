@@ -30,7 +30,7 @@ test "in any game, Old Pillbox bids big exactly when he has just taken oil" (
 ) {
   var took_oil = false
   for turn in play_wishes(seed, wishes).turns {
-    expect if took_oil { turn.moves.pillbox.bid >= 15 } else { turn.moves.pillbox.bid <= 10 }
+    expect if took_oil { turn.moves.pillbox.bid >= 18 } else { turn.moves.pillbox.bid <= 16 }
     took_oil = turn.moves.pillbox.trick == :oil
   }
 }

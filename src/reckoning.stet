@@ -38,13 +38,15 @@ pub fn patient_guesses(view: View) -> Each<Grains> {
   })
 }
 
-// How much a shell wants an ornament, and the share of a purse that this is worth early in the
-// fall.
+// What any ornament is worth. Without this, a player could win by bidding alike for everything.
+const base_price = 12
+
+// How much a shell wants an ornament, and the share of a purse that this adds to the base price.
 pub table Longing | percent: Int {
-  idle            | 12  // It wouldn't enlarge the finest set.
-  curious         | 22  // It would be the first ornament.
-  keen            | 42  // It would make a pair.
-  smitten         | 75  // It would make a set of three or four.
+  idle            | 2   // It wouldn't enlarge the finest set.
+  curious         | 4   // It would be the first ornament.
+  keen            | 20  // It would make a pair.
+  smitten         | 50  // It would make a set of three or four.
 }
 
 pub fn longing(shell: [Ornament], ornament: Ornament) -> Longing {
@@ -57,12 +59,13 @@ pub fn longing(shell: [Ornament], ornament: Ornament) -> Longing {
   }
 }
 
-// Glass is of little use on the seabed, so the share rises to the whole purse at the last depth.
+// Glass is of little use on the seabed, so the worth rises to the whole purse at the last depth.
 pub fn worth(view: View, longing: Longing, grains: Grains) -> Int {
   require view.sales.size < depth_count
 
   depths_left = depth_count - view.sales.size
-  grains * (longing.percent + (100 - longing.percent) / depths_left) / 100
+  usual = min(base_price + grains * longing.percent / 100, grains)
+  usual + (grains - usual) / (depths_left * depths_left)
 }
 
 // The highest bid to be expected from the others. Their shells are plain to see, but their purses

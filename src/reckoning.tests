@@ -9,7 +9,7 @@ test "longing grows with the set that an ornament would make" {
 
 test "anything is worth the whole purse at the last depth" {
   var view = opening_view(:moon, 50, :level)
-  expect worth(view, :idle, 50) == 9
+  expect worth(view, :idle, 50) == 13
   for _ in 0..11 { add_sale(edit view, fan_of_ribs, none, :level) }
   expect worth(view, each(Longing.all), 50) == 50
 }
@@ -32,7 +32,7 @@ test "a patient rival starts afresh when someone wins, and sees through a trick 
 test "less is expected from a keen bidder who seems poor" {
   var view = opening_view(:moon, 50, :level)
   add_sale(edit view, rim_of_spines, :you, :level)
-  expect expected_bid(view, rim_of_pores, trusting_guesses(view)) == 23
+  expect expected_bid(view, rim_of_pores, trusting_guesses(view)) == 22
   add_sale(edit view, fan_of_ribs, none, :well_above)
-  expect expected_bid(view, rim_of_pores, trusting_guesses(view)) == 18
+  expect expected_bid(view, rim_of_pores, trusting_guesses(view)) == 20
 }

@@ -8,8 +8,8 @@ import ./view { Offer, View, depth_count }
 // The only chance in a rival's decision: a few grains more or less.
 pub type Whim = Int where 0 <= it <= 3
 
-const most_in_small_bid = 10
-const least_in_big_bid = 15
+const most_in_small_bid = 16
+const least_in_big_bid = 18
 
 pub fn choose(view: View, offer: Offer, whim: Whim) -> Move {
   require view.who != :you and view.sales.size < depth_count
@@ -17,13 +17,13 @@ pub fn choose(view: View, offer: Offer, whim: Whim) -> Move {
   // Rivals play by the same rules as the player.
   claim view.purse.refusal(result) is none
 
-  // Old Pillbox bids more than 10 grains only if he took oil at the depth before, and oil is never
+  // Old Pillbox bids more than 16 grains only if he took oil at the depth before, and oil is never
   // a false alarm: he keeps the glass for a big bid, and then makes it.
   claim if view.who == :pillbox {
-    (result.bid <= 10 or view.purse.guise == :fresh(:oil))
+    (result.bid <= 16 or view.purse.guise == :fresh(:oil))
       and (result.trick is none or (result.trick == :oil and offer.next is not none))
-      and (result.trick is none or view.purse.grains - result.bid >= 15)
-      and (view.purse.guise != :fresh(:oil) or result.bid >= min(15, view.purse.grains))
+      and (result.trick is none or view.purse.grains - result.bid >= 18)
+      and (view.purse.guise != :fresh(:oil) or result.bid >= min(18, view.purse.grains))
   }
 
   // With nobody above her, Needle spends nothing, and clings to a speck if she can. That is the
@@ -55,20 +55,19 @@ fn pillbox_move(view: View, offer: Offer, whim: Whim) -> Move {
     return Move { bid: affordable(view, max(usual, least_in_big_bid) + whim) }
   }
 
-  if view.purse.can_trick() and view.purse.grains >= least_in_big_bid {
-    if offer.next is some(next) and tempts_pillbox(view, next, whim) { return Move { trick: :oil } }
+  small = min(usual, most_in_small_bid)
+  spare = view.purse.grains - least_in_big_bid
+  if spare >= 0 and view.purse.can_trick() and is_pillbox_tempted(view, offer.next) {
+    return Move { bid: min(small, spare), trick: :oil }
   }
 
-  Move { bid: min(usual, most_in_small_bid) }
+  Move { bid: small }
 }
 
-fn tempts_pillbox(view: View, next: Ornament, whim: Whim) -> Bool {
+fn is_pillbox_tempted(view: View, glimpsed: Ornament?) -> Bool {
+  next = glimpsed else return false
   is_last_chance = view.sales.size == depth_count - 2
-  match longing(view.shell(:pillbox), next) {
-    :idle => is_last_chance
-    :curious => is_last_chance or whim >= 2
-    :keen | :smitten => true
-  }
+  is_last_chance or longing(view.shell(:pillbox), next) is :keen | :smitten
 }
 
 fn needle_move(view: View, ornament: Ornament, whim: Whim) -> Move {
@@ -104,12 +103,15 @@ fn moon_move(view: View, ornament: Ornament, whim: Whim) -> Move {
   Move { bid }
 }
 
-// Bids just enough to beat the others, unless that's well over what the ornament is worth.
+// Bids just enough to beat the others. If that's more than the ornament is worth, it goes halfway
+// to meet them, but no more than a quarter over its worth.
 fn usual_bid(view: View, ornament: Ornament, guesses: Each<Grains>, whim: Whim) -> Grains {
   claim result <= view.purse.grains
 
-  limit = worth(view, longing(view.shell(view.who), ornament), view.purse.grains) * 9 / 8
-  affordable(view, min(limit, expected_bid(view, ornament, guesses) + 1) + whim)
+  value = worth(view, longing(view.shell(view.who), ornament), view.purse.grains)
+  expected = expected_bid(view, ornament, guesses)
+  limit = min((value + expected) / 2, value * 5 / 4)
+  affordable(view, min(expected + 1, limit) + whim)
 }
 
 fn affordable(view: View, wish: Int) -> Grains { min(wish, view.purse.grains) }

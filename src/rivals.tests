@@ -7,12 +7,12 @@ test "Old Pillbox takes oil when he glimpses a match, and then bids big" {
   var view = opening_view(:pillbox, 40, :level)
   add_sale(edit view, rim_of_spines, :pillbox, :level)
   expect choose(view, Offer { ornament: fan_of_ribs, next: rim_of_pores }, 0)
-    == Move { trick: :oil }
+    == Move { bid: 12, trick: :oil }
 
   // Without the oil, even a match gets only a small bid.
-  expect choose(view, offer_of(rim_of_pores), 3) == Move { bid: 10 }
+  expect choose(view, offer_of(rim_of_pores), 3) == Move { bid: 16 }
   view.purse.guise = :fresh(:oil)
-  expect choose(view, offer_of(rim_of_pores), 0) == Move { bid: 15 }
+  expect choose(view, offer_of(rim_of_pores), 0) == Move { bid: 18 }
 }
 
 test "Needle clings to a speck when she's last, even jointly" {
@@ -25,13 +25,13 @@ test "Needle clings to a speck when she's last, even jointly" {
 test "Needle bids again once someone is above her" {
   var view = opening_view(:needle, 40, :well_below)
   add_sale(edit view, fan_of_ribs, none, :just_above)
-  expect choose(view, offer_of(rim_of_pores), 0) == Move { bid: 12 }
+  expect choose(view, offer_of(rim_of_pores), 0) == Move { bid: 13 }
 }
 
 test "seeming rich frightens Ribbon away from your set" {
   var view = opening_view(:ribbon, 40, :level)
   add_sale(edit view, rim_of_spines, :you, :just_below)
-  expect choose(view, offer_of(rim_of_pores), 0) == Move { bid: 12 }
+  expect choose(view, offer_of(rim_of_pores), 0) == Move { bid: 16 }
   add_sale(edit view, fan_of_ribs, none, :well_below)
   expect choose(view, offer_of(rim_of_pores), 0) == Move {}
 }
@@ -44,14 +44,14 @@ test "seeming poor lowers the bid of a rival who wants the same ornament" {
   add_sale(edit view, fan_of_ribs, none, :level)
   add_sale(edit fooled, fan_of_ribs, none, :well_above)
   expect choose(view, offer_of(rim_of_pores), 0).bid == 20
-  expect choose(fooled, offer_of(rim_of_pores), 0).bid == 15
+  expect choose(fooled, offer_of(rim_of_pores), 0).bid == 19
 }
 
 test "Little Moon pays to spoil a set of three, and hides the cost" {
   var view = opening_view(:moon, 40, :level)
   add_sale(edit view, fan_of_ribs, :moon, :level)
-  expect choose(view, offer_of(rim_of_pores), 0) == Move { bid: 9 }
+  expect choose(view, offer_of(rim_of_pores), 0) == Move { bid: 12 }
   add_sale(edit view, rim_of_spines, :you, :level)
   add_sale(edit view, rim_of_beads, :you, :level)
-  expect choose(view, offer_of(rim_of_pores), 0) == Move { bid: 19, trick: :speck }
+  expect choose(view, offer_of(rim_of_pores), 0) == Move { bid: 20, trick: :speck }
 }
