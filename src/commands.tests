@@ -1,0 +1,31 @@
+test "a bid and a trick can come in either order, in any case" {
+  line = each("12 oil", "oil 12", "  Bid 12\tOIL ", "oil bid 012")
+  expect parse(line) == :move(Move { bid: 12, trick: :oil })
+}
+
+test "a pass is a bid of nothing" {
+  expect parse(each("pass", "0")) == :move(Move {})
+  expect parse("speck pass") == :move(Move { trick: :speck })
+}
+
+test "every move can be typed" (move: Move) {
+  trick = if move.trick is some(taken) { taken.name } else { "" }
+  expect parse("{move.bid} {trick}") == :move(move)
+}
+
+test "anything doubtful is a slip, and not a move" {
+  line =
+    each("", "bid", "-3", "+3", "1.5", "1 2", "12 oill", "12 oil speck", "pass 3", "twelve", "٣")
+  expect parse(line) fails :not_understood
+}
+
+test "a trick alone isn't taken as a pass" { expect parse("oil") fails :trick_without_bid }
+
+test "a huge bid is refused, however long" {
+  expect parse(each("61", "99999999999999999999999")) fails :more_than_any_purse
+}
+
+test "the other commands" {
+  expect parse(each("help", "?")) == :help
+  expect parse(each("Quit", "q")) == :quit
+}
