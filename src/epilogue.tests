@@ -1,0 +1,33 @@
+import ./views { fan_of_ribs, rim_of_beads, rim_of_pores, rim_of_spines }
+
+const bare = Each.by(_ => Shell { ornaments: [], grains: 20 })
+const pair = Shell { ornaments: [rim_of_spines, rim_of_pores], grains: 1 }
+
+test "each kind of shell is described" {
+  expect description(bare.you) == "Quite plain. The walls are thick, with 20 grains unspent."
+  expect description(Shell { ornaments: [fan_of_ribs], grains: 1 })
+    == "It bears only a fan of ribs. The walls are delicate, with 1 grain unspent."
+  expect description(Shell { ornaments: [fan_of_ribs, rim_of_pores], grains: 0 })
+    .starts_with("It bears a fan of ribs and a rim of pores, which don't match. The walls are thin")
+  expect description(Shell { ..pair, ornaments: pair.ornaments + [fan_of_ribs, rim_of_beads] })
+    .starts_with(
+      "A set of three, matched in their rims: a rim of spines, a rim of pores and "
+        + "a rim of beads. Also a fan of ribs."
+    )
+}
+
+test "the verdict names the finest set" {
+  expect verdict(Each { ..bare, you: pair })
+    == "One matching set is finer than all the others. "
+      + "She draws a ring of ink around No. 1: you. After all that dark, you are full of light."
+}
+
+test "the verdict says how a tie was broken" {
+  adorned = Shell { ornaments: pair.ornaments + [fan_of_ribs], grains: 0 }
+  expect verdict(Each { ..bare, you: pair, moon: adorned })
+    .contains("with more ornaments. She draws a ring of ink around No. 5: Little Moon. But")
+  expect verdict(Each { ..bare, you: pair, needle: Shell { ..pair, grains: 2 } })
+    .contains("with more glass. She draws a ring of ink around No. 3: Needle. But")
+  expect verdict(Each { ..bare, you: pair, ribbon: pair })
+    .contains("just one. She draws a ring of ink around No. 1 and No. 4: you and Ribbon. After")
+}
