@@ -1,0 +1,94 @@
+// The conversation with the player: a line comes in, and text goes out.
+import ./commands { Command, Slip }
+import ./epilogue
+import ./game { Game }
+import ./purse { Move, Refusal }
+import ./story
+import ./wording { wrapped }
+
+const introduction = "THE WEIGHT OF GLASS\n\n"
+  + "You are a diatom, and you have begun to sink. Four others are going the same way: Old "
+  + "Pillbox, who has done everything before; Needle, who cannot bear being last; shy Ribbon; "
+  + "and Little Moon, who watches. Each of you carries a secret store of 40 to 60 grains of "
+  + "glass.\n\n"
+  + "At each of twelve depths an ornament is offered, and you all make a sealed bid. Gather a "
+  + "matching set, alike in shape (rims, say) or in stuff (pores, say). Glass is weight, so the "
+  + "rich sink below you and the poor float above, unless they are bluffing.\n\n"
+  + "Type a bid such as 14, or pass. Type 14 oil to seem poorer afterward, or 14 speck to seem "
+  + "richer. Type help for the rest."
+
+const help = """
+  14        bid 14 grains
+  pass      bid nothing
+  14 oil    bid (or pass), and hold a drop of oil to seem poor
+  14 speck  bid (or pass), and cling to a speck to seem rich
+  quit      stop here
+
+  The highest bid wins, and only the winner pays. A tie goes to whoever is lower
+  in the water. Ornaments weigh nothing, so a winner rises by the price.
+
+  "Just" above or below means 1 to 5 grains, "well" 6 to 15, and "far" more.
+  A trick shifts you by 12 grains after this auction, by 6 after the next, and
+  then is gone. Only then can you take another. Your rivals read the water as
+  you do, so bluff one depth before the ornament that you want.
+
+  The largest set that shares a shape (rim, spiral, star, fan) or a stuff
+  (spines, pores, ribs, beads) wins. Ties go to more ornaments, then more glass.
+  Twelve of the sixteen ornaments are offered, and none of them twice.
+  """
+
+pub data Reply { text: Text, is_finished: Bool = false }
+
+pub fn opening(game: Game) -> Text {
+  positions = story.positions(game.your_view().opening, none, 0)
+  "{wrapped(introduction)}\n\n{positions}\n\n{next_scene(game)}"
+}
+
+pub fn respond(edit game: Game, line: Str) -> Reply {
+  require game.offer() is not none
+
+  // Only a line that is a move, and one that the rules allow, changes the game.
+  claim identical(game, old game)
+    or (commands.parse(line) is :move(move) and (old game).your_view().purse.refusal(move) is none)
+
+  command = commands.parse(line) catch slip { return ask_again(game, slip_message(slip)) }
+  match command {
+    :move(move) => play(edit game, move)
+    :help => ask_again(game, "\n{help}\n")
+    :quit => Reply { text: "You let go, and the water carries you on.", is_finished: true }
+  }
+}
+
+fn play(edit game: Game, move: Move) -> Reply {
+  before = game.your_view()
+  game.play(move) catch refusal { return ask_again(game, refusal_message(refusal)) }
+  Reply {
+    text: "\n{story.aftermath(before, game.your_view())}\n\n{next_scene(game)}",
+    is_finished: game.offer() is none,
+  }
+}
+
+fn next_scene(game: Game) -> Text {
+  view = game.your_view()
+  if game.offer() is some(offer) {
+    return "{story.offering(view, offer)}\n\n{story.prompt(view.purse)}"
+  }
+
+  ending = game.ending() else panic("the game ends when nothing is offered")
+  epilogue.under_the_microscope(ending.shells)
+}
+
+fn ask_again(game: Game, message: Str) -> Reply {
+  Reply { text: "{message}\n{story.prompt(game.your_view().purse)}" }
+}
+
+table slip_message(slip: Slip) -> Str {
+  :not_understood      => "The water doesn't understand. Try 14, 14 oil, 14 speck, pass or help."
+  :trick_without_bid   => "A trick goes with a bid, as in 14 oil or pass speck."
+  :more_than_any_purse => refusal_message(:too_little_glass)
+}
+
+table refusal_message(refusal: Refusal) -> Str {
+  :too_little_glass   => "You don't have that much glass."
+  :trick_not_worn_off => "Your last trick hasn't worn off yet."
+}

@@ -1,0 +1,32 @@
+test "a slip or a refused move is explained, and costs nothing" {
+  (line, message) = each(
+    ("", "The water doesn't understand."),
+    ("speck", "A trick goes with a bid"),
+    ("60", "You don't have that much glass."),
+    ("1000", "You don't have that much glass."),
+    ("3 speck", "Your last trick hasn't worn off yet."),
+  )
+  var game = Game(7)
+  _ = respond(edit game, "30 oil")
+  before = copy game
+  reply = respond(edit game, line)
+  expect reply.text.starts_with(message) and reply.text.ends_with("Your bid?")
+  expect game == before and not reply.is_finished
+}
+
+test "any line gets an answer" (line: Text) {
+  var game = Game(7)
+  expect not respond(edit game, line).text.is_empty()
+}
+
+test "any game is told to its end in lines that fit a terminal" (seed: Int, moves: List<Move>) {
+  var game = Game(seed), text = opening(game)
+  typed = moves.map(move => "{move.bid} {move.trick?.name else ""}")
+  for line in typed + List.filled(12, Text("pass")) {
+    for asked in [Text("help"), line] { text += "\n" + respond(edit game, asked).text }
+    if game.offer() is none { break }
+  }
+
+  expect text.contains("Eleven million years later")
+  expect text.lines().all(line => line.size < 80)
+}
