@@ -48,14 +48,14 @@ fn inventory(worn: [ornaments.Ornament]) -> Text {
 
 fn set_name(theme: Theme, size: Int) -> Text {
   count = match size {
-    2 => "a pair"
-    3 => "a set of three"
+    2 => "a matching pair"
+    3 => "a matching set of three"
     else => "a perfect set of four"
   }
 
   match theme {
-    :shape(shape) => "{count}, matched in their {shape.name}s"
-    :stuff(stuff) => "{count}, matched in their {stuff.name}"
+    :shape(shape) => "{count}, in {shape.name}s"
+    :stuff(stuff) => "{count}, in {stuff.name}"
   }
 }
 

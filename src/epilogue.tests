@@ -11,7 +11,7 @@ test "each kind of shell is described" {
     .starts_with("It bears a fan of ribs and a rim of pores, which don't match. The walls are thin")
   expect description(Shell { ..pair, ornaments: pair.ornaments + [fan_of_ribs, rim_of_beads] })
     .starts_with(
-      "A set of three, matched in their rims: a rim of spines, a rim of pores and "
+      "A matching set of three, in rims: a rim of spines, a rim of pores and "
         + "a rim of beads. Also a fan of ribs."
     )
 }

@@ -20,18 +20,23 @@ const waters: [(Int, Str); depth_count] = [
   (3800, "The cold has stopped deepening. Something wide and soft is waiting below."),
 ]
 
-table look_of(stuff: Stuff) -> Str {
-  :spines => "each finer than the cold"
-  :pores  => "small enough to sieve light"
-  :ribs   => "arched like a drowned chapel"
-  :beads  => "clear as held breath"
-}
-
-table setting_of(shape: Shape) -> Str {
-  :rim    => "to go all the way around you"
-  :spiral => "winding in toward a secret"
-  :star   => "reaching seven ways at once"
-  :fan    => "opening and never quite open"
+table look_of(shape: Shape, stuff: Stuff) -> Str {
+  :rim    | :spines => "like the lashes of a sleeping eye"
+  :rim    | :pores  => "a ring of windows for a round house"
+  :rim    | :ribs   => "crimped like the edge of a pie"
+  :rim    | :beads  => "like dew that has agreed to stay"
+  :spiral | :spines => "a staircase for something very small"
+  :spiral | :pores  => "winding in toward a secret"
+  :spiral | :ribs   => "a whirlpool, holding still"
+  :spiral | :beads  => "each a little shyer than the last"
+  :star   | :spines => "a rumor of frost, from a world with air"
+  :star   | :pores  => "made entirely of what's been left out"
+  :star   | :ribs   => "vaulted like a drowned chapel"
+  :star   | :beads  => "a constellation that you could wear"
+  :fan    | :spines => "combing the current as it goes"
+  :fan    | :pores  => "fine enough to sieve the light"
+  :fan    | :ribs   => "always opening, and never quite open"
+  :fan    | :beads  => "like a breath let out and kept"
 }
 
 // What is said before the player bids.
@@ -43,7 +48,7 @@ pub fn offering(view: View, offer: Offer) -> Text {
     "~ {meters.with_commas()} meters down ({depth + 1} of {depth_count}) ~",
     water,
     "",
-    "Here is a {ornament_name(ornament)}, {look_of(ornament.stuff)}, {setting_of(ornament.shape)}."
+    "Here is a {ornament_name(ornament)}, {look_of(ornament.shape, ornament.stuff)}."
       + matches(view, ornament),
   ]
 
@@ -143,7 +148,8 @@ table flourishes(bearing: Bearing) -> [Str; 3] {
   :far_below  => ["a spark in the deep", "already in the night", "only a wake to follow"]
 }
 
-// Gives a line to each place where someone floats, from the highest to the lowest.
+// Gives a line to each place where someone floats, from the highest to the lowest. Only a change
+// gets a flourish.
 pub fn positions(now: Sighting, earlier: Sighting?, depth: Int) -> Text {
   var lines = List<Text>()
   for bearing in Bearing.all {
@@ -153,8 +159,13 @@ pub fn positions(now: Sighting, earlier: Sighting?, depth: Int) -> Text {
     verb = ["drift", "hang", "turn"][(depth + lines.size) % 3]
       + if there.size == 1 { "s" } else { "" }
     flourish = flourishes(bearing)[if depth <= 4 { 0 } else if depth <= 8 { 1 } else { 2 }]
-    still = if is_unchanged { "still " } else { "" }
-    lines.push("{names(there)} {still}{verb} {place(bearing)} you, {flourish}.")
+    lines.push(
+      if is_unchanged {
+        "{names(there)} still {verb} {place(bearing)} you."
+      } else {
+        "{names(there)} {verb} {place(bearing)} you, {flourish}."
+      }
+    )
   }
 
   wrapped(lines.join("\n"))

@@ -8,8 +8,8 @@ test "an offering says whose set it would enlarge" {
     ~ 20 meters down (2 of 12) ~
     Red is the first color to leave. Nobody sees it go.
 
-    Here is a rim of pores, small enough to sieve light, to go all the way around
-    you. It would make a pair for Needle.
+    Here is a rim of pores, a ring of windows for a round house. It would make a
+    pair for Needle.
     Farther down glimmers a fan of ribs.
     """
 
@@ -29,7 +29,7 @@ test "companions are told from the highest to the lowest" {
   expect positions(now, earlier, 6) == """
     Needle drifts far above you, dust on the last of the blue.
     Little Moon hangs level with you, grain for grain.
-    Old Pillbox and Ribbon still turn well below you, going gray.
+    Old Pillbox and Ribbon still turn well below you.
     """
 }
 
