@@ -1,7 +1,7 @@
 // Reads a line that the player typed.
 import ./purse { Grains, Move, Trick }
 
-pub type Command = move(Move) | help | quit
+pub type Command = move(Move) | shells | watch | help | quit
 
 pub type Slip = not_understood | trick_without_bid | more_than_any_purse
 
@@ -9,6 +9,8 @@ pub type Slip = not_understood | trick_without_bid | more_than_any_purse
 pub fn parse(line: Str) -> Command {
   words = line.lower_ascii().words().map(word => Text(word))
   match words {
+    ["shells"] => :shells
+    ["watch"] => :watch
     ["help" | "?"] => :help
     ["quit" | "q"] => :quit
     else => :move(parse_move(words))

@@ -26,6 +26,7 @@ test "a huge bid is refused, however long" {
 }
 
 test "the other commands" {
+  expect parse("shells") == :shells and parse("watch") == :watch
   expect parse(each("help", "?")) == :help
   expect parse(each("Quit", "q")) == :quit
 }

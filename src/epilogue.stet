@@ -2,7 +2,7 @@
 import ./diatoms { Diatom, Each }
 import ./judging { Shell, is_chosen }
 import ./ornaments { Theme, finest_theme }
-import ./wording { capitalized, listed, name, names, ornament_name, wrapped }
+import ./wording { capitalized, inventory, listed, name, names, wrapped }
 
 const ages_later = "~ Eleven million years later ~\n"
   + "The seabed is a white cliff now, with sheep on it. Someone has carried a crumb of it home, "
@@ -40,10 +40,6 @@ fn description(shell: Shell) -> Text {
   }
 
   "{adornment} {walls(shell.grains)}"
-}
-
-fn inventory(worn: [ornaments.Ornament]) -> Text {
-  listed(worn.map(ornament => "a {ornament_name(ornament)}"))
 }
 
 fn set_name(theme: Theme, size: Int) -> Text {

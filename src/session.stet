@@ -1,4 +1,5 @@
 // The conversation with the player: a line comes in, and text goes out.
+import ./charts
 import ./commands { Command, Slip }
 import ./epilogue
 import ./game { Game }
@@ -15,13 +16,15 @@ const introduction = "THE WEIGHT OF GLASS\n\n"
   + "matching set, alike in shape (rims, say) or in stuff (pores, say). Glass is weight, so the "
   + "rich sink below you and the poor float above, unless they are bluffing.\n\n"
   + "Type a bid such as 14, or pass. Type 14 oil to seem poorer afterward, or 14 speck to seem "
-  + "richer. Type help for the rest."
+  + "richer. Type watch to recall who floated where, and help for the rest."
 
 const help = """
   14        bid 14 grains
   pass      bid nothing
   14 oil    bid (or pass), and hold a drop of oil to seem poor
   14 speck  bid (or pass), and cling to a speck to seem rich
+  shells    see what everyone has won
+  watch     recall where everyone floated at each depth
   quit      stop here
 
   The highest bid wins, and only the winner pays. A tie goes to whoever is lower
@@ -54,6 +57,8 @@ pub fn respond(edit game: Game, line: Str) -> Reply {
   command = commands.parse(line) catch slip { return ask_again(game, slip_message(slip)) }
   match command {
     :move(move) => play(edit game, move)
+    :shells => ask_again(game, "\n{charts.shells(game.your_view())}\n")
+    :watch => ask_again(game, "\n{charts.sightings(game.your_view())}\n")
     :help => ask_again(game, "\n{help}\n")
     :quit => Reply { text: "You let go, and the water carries you on.", is_finished: true }
   }
@@ -75,7 +80,7 @@ fn next_scene(game: Game) -> Text {
   }
 
   ending = game.ending() else panic("the game ends when nothing is offered")
-  epilogue.under_the_microscope(ending.shells)
+  "{charts.confessions(ending)}\n\n{epilogue.under_the_microscope(ending.shells)}"
 }
 
 fn ask_again(game: Game, message: Str) -> Reply {

@@ -23,7 +23,10 @@ test "any game is told to its end in lines that fit a terminal" (seed: Int, move
   var game = Game(seed), text = opening(game)
   typed = moves.map(move => "{move.bid} {move.trick?.name else ""}")
   for line in typed + List.filled(12, Text("pass")) {
-    for asked in [Text("help"), line] { text += "\n" + respond(edit game, asked).text }
+    for asked in [Text("help"), "shells", "watch", line] {
+      text += "\n" + respond(edit game, asked).text
+    }
+
     if game.offer() is none { break }
   }
 

@@ -25,6 +25,10 @@ pub fn listed(items: [Text]) -> Text {
 
 pub fn names(diatoms: [Diatom]) -> Text { listed(diatoms.map(who => Text(name(who)))) }
 
+pub fn inventory(worn: [Ornament]) -> Text {
+  listed(worn.map(ornament => "a {ornament_name(ornament)}"))
+}
+
 pub fn capitalized(sentence: Str) -> Text {
   first = sentence.first_bytes(1)
   "{first.upper_ascii()}{sentence[first.size..]}"
