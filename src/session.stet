@@ -15,14 +15,15 @@ const introduction = "THE WEIGHT OF GLASS\n\n"
   + "At each of twelve depths an ornament is offered, and you all make a sealed bid. Gather a "
   + "matching set, alike in shape (rims, say) or in stuff (pores, say). Glass is weight, so the "
   + "rich sink below you and the poor float above, unless they are bluffing.\n\n"
-  + "Type a bid such as 14, or pass. Type 14 oil to seem poorer afterward, or 14 speck to seem "
-  + "richer. Type watch to recall who floated where, and help for the rest."
+  + "Early ornaments usually fetch 15 to 20 grains. Type a bid such as 17, or pass. Type 17 oil to seem "
+  + "poorer afterward, or 17 speck to seem richer. Type watch to recall who floated where, and "
+  + "help for the rest."
 
 const help = """
-  14        bid 14 grains
+  17        bid 17 grains
   pass      bid nothing
-  14 oil    bid (or pass), and hold a drop of oil to seem poor
-  14 speck  bid (or pass), and cling to a speck to seem rich
+  17 oil    bid (or pass), and hold a drop of oil to seem poor
+  17 speck  bid (or pass), and cling to a speck to seem rich
   shells    see what everyone has won
   watch     recall where everyone floated at each depth
   quit      stop here
@@ -88,8 +89,8 @@ fn ask_again(game: Game, message: Str) -> Reply {
 }
 
 table slip_message(slip: Slip) -> Str {
-  :not_understood      => "The water doesn't understand. Try 14, 14 oil, 14 speck, pass or help."
-  :trick_without_bid   => "A trick goes with a bid, as in 14 oil or pass speck."
+  :not_understood      => "The water doesn't understand. Try 17, 17 oil, 17 speck, pass or help."
+  :trick_without_bid   => "A trick goes with a bid, as in 17 oil or pass speck."
   :more_than_any_purse => refusal_message(:too_little_glass)
 }
 
