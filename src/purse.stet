@@ -53,7 +53,9 @@ pub fn Purse.after(self, move: Move, has_won: Bool) -> Purse {
   require @refusal(move) is none
   claim result.grains == @grains - (if has_won { move.bid } else { 0 })
   claim if move.trick is some(trick) { result.guise == :fresh(trick) }
-  claim if move.trick is none and @guise == :plain { result.guise == :plain }
+  claim if move.trick is none {
+    if @guise is :fresh(trick) { result.guise == :fading(trick) } else { result.guise == :plain }
+  }
 
   guise: Guise = match @guise {
     :plain => if move.trick is some(trick) { :fresh(trick) } else { :plain }
