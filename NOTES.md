@@ -17,3 +17,23 @@
    being last.
 6. The finest matching set is the one that's chosen.
 7. A slip of my fingers never costs me glass or a turn.
+
+## Other rules
+- Ornaments weigh nothing, so a winner rises by the price that was paid.
+- Place in the water shows weight now. It doesn't build up from depth to depth.
+- Everyone is seen once at their true weight before the first auction.
+- A trick is free, and is taken along with a bid, so it first shows after that auction. The next one
+  can be taken three depths later.
+- A tied bid goes by the weights last seen, tricks included. If those are equal too, chance decides.
+- If everyone passes, the ornament is lost. No ornament is offered twice.
+- Shells that are equal in set, ornaments and glass are chosen together.
+- A trick typed without a bid is refused, and isn't taken as a pass.
+- Quitting, or the end of the input, exits with 0 and reveals nothing but the seed. A wrong option or
+  unreadable input exits with 2.
+- Rivals bid just enough to beat what they expect, up to a little over what an ornament is worth to
+  them. So oil can lower their bids, and a speck can make them overpay.
+- Old Pillbox takes oil when he glimpses an ornament that would enlarge his set, or the last one.
+- Needle counts a shared last place as last.
+- Ribbon passes if someone well or far below her would enlarge a set with the ornament.
+- Little Moon weighs all her sightings since a diatom last won, so she's harder to fool. She pays to
+  spoil another's set of three or four, and hides a big bid behind a speck when she can.
