@@ -79,10 +79,14 @@ pub fn Descent.play(edit self, moves: Each<Move>) {
 pub fn Descent.view(self, who: Diatom) -> View {
   claim result.who == who and result.purse == @purses().of(who)
 
-  // Where the others float now follows from their weights alone.
-  claim every other: Diatom {
-    result.latest().bearings.of(other)
-      == bearing(@purses().of(who).weight(), @purses().of(other).weight())
+  // Where everyone floats, now and in every sighting that's remembered, follows from their weights
+  // alone. The sales are remembered as they happened.
+  claim shows(result.latest(), @purses(), who)
+  claim shows(result.opening, @opening, who)
+  claim result.sales.size == @turns.size and every at, turn in @turns {
+    result.sales[at].ornament == turn.ornament
+      and result.sales[at].winner == turn.winner
+      and shows(result.sales[at].sighting, turn.purses, who)
   }
 
   View {
@@ -92,6 +96,13 @@ pub fn Descent.view(self, who: Diatom) -> View {
     sales: @turns.map(turn => {
       Sale { ornament: turn.ornament, winner: turn.winner, sighting: sighting(turn.purses, who) }
     }),
+  }
+}
+
+// Whether this is what `who` sees when everyone has these purses.
+spec fn shows(seen: Sighting, purses: Each<Purse>, who: Diatom) -> Bool {
+  seen.own_weight == purses.of(who).weight() and every other: Diatom {
+    seen.bearings.of(other) == bearing(purses.of(who).weight(), purses.of(other).weight())
   }
 }
 

@@ -91,8 +91,9 @@ test "sinking follows true weight plus any trick" (seed: Int, wishes: [Each<Move
     })
 
     for who in Diatom.all {
-      expect descent.view(who).latest().bearings
-        == Each.by(other => bearing(weights.of(who), weights.of(other)))
+      seen = descent.view(who).latest()
+      expect seen.own_weight == weights.of(who)
+      expect seen.bearings == Each.by(other => bearing(weights.of(who), weights.of(other)))
     }
   }
 }

@@ -25,6 +25,17 @@ pub fn Each.of<T: Copy>(self, who: Diatom) -> T {
   }
 }
 
+// Nearly every claim reads an Each through `of`, and would share a mix-up in it.
+pub proof fn each_has_its_own(values: Each<Int>) {
+  claim values == Each {
+    you: values.of(:you),
+    pillbox: values.of(:pillbox),
+    needle: values.of(:needle),
+    ribbon: values.of(:ribbon),
+    moon: values.of(:moon),
+  }
+}
+
 pub fn Diatom.companions(self) -> List<Diatom> { Diatom.all.filter(other => other != self) }
 
 expect Each.by(who => who.name.size).of(:needle) == 6

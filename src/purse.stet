@@ -87,6 +87,7 @@ pub const well_within = 15
 pub fn bearing(own: Weight, other: Weight) -> Bearing {
   // The lighter diatom is always above the heavier one.
   claim result.is_above() == (other < own)
+  claim (result is :just_below | :well_below | :far_below) == (other > own)
   claim (result == :level) == (other == own)
 
   claim (result is :just_above | :just_below) == (1 <= (other - own).abs() <= 5)
