@@ -16,6 +16,7 @@ type Lot { ornament: Ornament, favored: Diatom }
 pub data Turn { ornament: Ornament, moves: Each<Move>, winner: Diatom?, purses: Each<Purse> }
 
 pub type Descent { opening: Each<Purse>, lots: List<Lot>, turns: List<Turn> = [] }
+  claim @lots.size == depth_count and @turns.size <= depth_count
 
 pub fn Descent.deal(edit rng: random.Rng) -> Descent {
   opening = Each.by(_ => Purse { grains: rng.between(fewest_opening_grains, most_grains) })
@@ -27,8 +28,18 @@ pub fn Descent.deal(edit rng: random.Rng) -> Descent {
   Descent { opening, lots }
 }
 
+// How many auctions have been held.
+pub spec fn Descent.depth(self) -> Int { @turns.size }
+
+spec fn Descent.ornament_at(self, depth: Int) -> Ornament? {
+  if 0 <= depth < @lots.size { @lots[depth].ornament } else { none }
+}
+
 // Returns none once the seabed is reached.
 pub fn Descent.offer(self) -> Offer? {
+  claim result?.ornament == @ornament_at(@depth())
+  claim if result is some(offer) { offer.next == @ornament_at(@depth() + 1) }
+
   lot = try @lots.get(@turns.size)
   Offer { ornament: lot.ornament, next: @lots.get(@turns.size + 1)?.ornament }
 }
@@ -121,18 +132,25 @@ spec fn float_alike(a: Each<Purse>, b: Each<Purse>, who: Diatom) -> Bool {
   }
 }
 
-// If two games had the same winners, and everyone floated in the same places, a diatom can't tell
-// them apart, however the others' purses, tricks and bids differed.
-pub proof fn secrets_are_kept(a: Descent, b: Descent, who: Diatom) {
-  require float_alike(a.opening, b.opening, who)
-  require a.turns.size == b.turns.size
-  require every at in 0..a.turns.size {
-    a.turns[at].ornament == b.turns[at].ornament
-      and a.turns[at].winner == b.turns[at].winner
-      and float_alike(a.turns[at].purses, b.turns[at].purses, who)
-  }
+// Whether two games had the same winners, and everyone floated in the same places as seen by `who`,
+// with the same ornaments in sight. The others' purses, tricks and bids may differ, and so may the
+// current and the ornaments farther down.
+pub spec fn Descent.looks_like(self, other: Descent, who: Diatom) -> Bool {
+  float_alike(@opening, other.opening, who)
+    and @turns.size == other.turns.size
+    and @ornament_at(@turns.size) == other.ornament_at(@turns.size)
+    and @ornament_at(@turns.size + 1) == other.ornament_at(@turns.size + 1)
+    and every at in 0..@turns.size {
+      @turns[at].ornament == other.turns[at].ornament
+        and @turns[at].winner == other.turns[at].winner
+        and float_alike(@turns[at].purses, other.turns[at].purses, who)
+    }
+}
 
-  claim a.view(who) == b.view(who)
+pub proof fn secrets_are_kept(a: Descent, b: Descent, who: Diatom) {
+  require a.looks_like(b, who)
+
+  claim a.view(who) == b.view(who) and a.offer() == b.offer()
 }
 
 // The whole truth about a finished game.

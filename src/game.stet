@@ -7,6 +7,7 @@ import ./rivals { Whim }
 import ./view { Offer, View }
 
 pub type Game { descent: Descent, whims: List<Each<Whim>> }
+  claim @whims.size == view.depth_count
 
 // All chance is settled here, so the same seed and the same moves give the same game.
 pub fn Game.new(seed: Int) -> Game {
@@ -30,6 +31,9 @@ pub fn Game.play(edit self, yours: Move) {
   claim fails == ((old self).your_view().purse.refusal(yours) is not none)
   claim if fails { identical(self, old self) }
 
+  // Nothing that's learned during the fall can reach a rival through a later whim.
+  claim @whims == old @whims
+
   // Bids are sealed: each rival's move was settled before the player's was known.
   claim if succeeds {
     @descent.last_turn().moves == Each {
@@ -46,7 +50,24 @@ pub fn Game.play(edit self, yours: Move) {
 }
 
 fn Game.rival_move(self, who: Diatom) -> Move {
+  require who != :you and @offer() is not none
+  claim never panics
+  claim terminates
+
   seen = @descent.view(who)
   offer = @offer() else panic("nothing is offered on the seabed")
   rivals.choose(seen, offer, @whims[seen.sales.size].of(who))
+}
+
+spec fn Game.whim(self, who: Diatom) -> Whim? { @whims.get(@descent.depth())?.of(who) }
+
+// A rival with the same whim makes the same move in any two games that look alike to it.
+pub proof fn rivals_know_only_what_they_saw(a: Game, b: Game, who: Diatom) {
+  require who != :you and a.offer() is not none
+  require a.descent.looks_like(b.descent, who)
+  require a.whim(who) == b.whim(who)
+
+  claim a.rival_move(who) == b.rival_move(who)
+
+  descent.secrets_are_kept(a.descent, b.descent, who)
 }

@@ -24,6 +24,23 @@ test "a refused move changes nothing" {
   expect game == before
 }
 
+// The whims come from the same generator as the purses, so no proof can show that they're
+// unrelated.
+test "a whim says nothing of the player's purse" {
+  var counts = Map<(Int, Diatom, Bool, Int), Int>()
+  for seed in 0..2000 {
+    game = Game.new(seed)
+    is_rich = game.your_view().purse.grains > 50
+    for depth, whims in game.whims {
+      for who in Diatom.you.companions() { counts.increment((depth, who, is_rich, whims.of(who))) }
+    }
+  }
+
+  // Each of the four whims should come up about 250 times, for the rich and for the poor.
+  expect counts.size == 12 * 4 * 2 * 4
+  expect counts.all((_, count) => 180 <= count <= 320)
+}
+
 test "in any game, Old Pillbox bids big exactly when he has just taken oil" (
   seed: Int,
   wishes: [Move; 12],
