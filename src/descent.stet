@@ -52,6 +52,15 @@ pub spec fn Descent.last_turn(self) -> Turn {
   @turns[@turns.size - 1]
 }
 
+// Whether this is `before` with one more turn, in which these moves were made.
+pub spec fn Descent.follows(self, before: Descent, moves: Each<Move>) -> Bool {
+  @opening == before.opening
+    and @lots == before.lots
+    and @turns.size > 0
+    and @turns == before.turns + [@last_turn()]
+    and @last_turn().moves == moves
+}
+
 // Holds the auction at this depth, and lets everyone sink.
 pub fn Descent.play(edit self, moves: Each<Move>) {
   require @offer() is not none
@@ -60,8 +69,8 @@ pub fn Descent.play(edit self, moves: Each<Move>) {
   spec before = (old self).purses()
 
   // The past isn't rewritten, and what's recorded is what was offered and what was done.
-  claim @opening == old @opening and @lots == old @lots and @turns == old @turns + [@last_turn()]
-  claim @last_turn().moves == moves and (old self).offer()?.ornament == @last_turn().ornament
+  claim @follows(old self, moves)
+  claim (old self).offer()?.ornament == @last_turn().ornament
 
   // Nobody outbid the winner, and an ornament goes unsold only if everyone passed.
   claim every who: Diatom {

@@ -23,6 +23,19 @@ pub fn Game.your_view(self) -> View { @descent.view(:you) }
 
 pub fn Game.ending(self) -> Ending? { @descent.ending() }
 
+// Whether this is `before` after exactly one more auction, in which the player made this move.
+// Bids are sealed: each rival's move was settled before the player's was known. The whims stay as
+// they were dealt, so nothing can reach a rival through a later one.
+pub spec fn Game.follows(self, before: Game, yours: Move) -> Bool {
+  @whims == before.whims and before.offer() is not none and @descent.follows(before.descent, Each {
+    you: yours,
+    pillbox: before.rival_move(:pillbox),
+    needle: before.rival_move(:needle),
+    ribbon: before.rival_move(:ribbon),
+    moon: before.rival_move(:moon),
+  })
+}
+
 // Fails with a Refusal if the player can't make this move.
 pub fn Game.play(edit self, yours: Move) {
   require @offer() is not none
@@ -31,19 +44,7 @@ pub fn Game.play(edit self, yours: Move) {
   claim fails == ((old self).your_view().purse.refusal(yours) is not none)
   claim if fails { identical(self, old self) }
 
-  // Nothing that's learned during the fall can reach a rival through a later whim.
-  claim @whims == old @whims
-
-  // Bids are sealed: each rival's move was settled before the player's was known.
-  claim if succeeds {
-    @descent.last_turn().moves == Each {
-      you: yours,
-      pillbox: (old self).rival_move(:pillbox),
-      needle: (old self).rival_move(:needle),
-      ribbon: (old self).rival_move(:ribbon),
-      moon: (old self).rival_move(:moon),
-    }
-  }
+  claim if succeeds { @follows(old self, yours) }
 
   if @your_view().purse.refusal(yours) is some(refusal) { fail refusal }
   @descent.play(Each.by(who => if who == :you { yours } else { @rival_move(who) }))

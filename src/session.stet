@@ -51,9 +51,23 @@ pub fn opening(game: Game) -> Text {
 pub fn respond(edit game: Game, line: Str) -> Reply {
   require game.offer() is not none
 
-  // Only a line that is a move, and one that the rules allow, changes the game.
-  claim identical(game, old game)
-    or (commands.parse(line) is :move(move) and (old game).your_view().purse.refusal(move) is none)
+  spec before = (old game).your_view()
+
+  // A move that the rules allow is played once, as it was typed. No other line changes the game.
+  claim if commands.parse(line) returns :move(move) and before.purse.refusal(move) is none {
+    game.follows(old game, move)
+  } else {
+    identical(game, old game)
+  }
+
+  // The player loses glass only by winning, and then just what was typed.
+  claim game.your_view().purse.grains == before.purse.grains
+    or (commands.parse(line) returns :move(move)
+      and game.your_view().purse.grains == before.purse.grains - move.bid
+      and game.your_view().sales.last()?.winner == :you)
+
+  // Only quitting or the seabed ends the conversation.
+  claim result.is_finished == (commands.parse(line) returns :quit or game.offer() is none)
 
   command = commands.parse(line) catch slip { return ask_again(game, slip_message(slip)) }
   match command {

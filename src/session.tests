@@ -14,6 +14,21 @@ test "a slip or a refused move is explained, and costs nothing" {
   expect game == before and not reply.is_finished
 }
 
+test "an allowed move is played once, as it was typed" (seed: Int, wish: Move) {
+  var typed_in = Game(seed), played = Game(seed)
+  move = Move { ..wish, bid: wish.bid % (played.your_view().purse.grains + 1) }
+  reply = respond(edit typed_in, "{move.bid} {move.trick?.name else ""}")
+  played.play(move)
+  expect typed_in == played and not reply.is_finished
+}
+
+test "looking things up or quitting changes nothing" {
+  line = each("shells", "watch", "help", "quit")
+  var game = Game(7)
+  expect respond(edit game, line).is_finished == (line == "quit")
+  expect game == Game(7)
+}
+
 test "any line gets an answer" (line: Text) {
   var game = Game(7)
   expect not respond(edit game, line).text.is_empty()
