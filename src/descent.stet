@@ -1,4 +1,6 @@
 // The true state of a game. Its fields are private, and each diatom gets only a View of it.
+part laws
+
 import random
 import ./auction
 import ./diatoms { Diatom, Each }
@@ -18,10 +20,39 @@ pub data Turn { ornament: Ornament, moves: Each<Move>, winner: Diatom?, purses: 
 pub type Descent { opening: Each<Purse>, lots: List<Lot>, turns: List<Turn> = [] }
   claim @lots.size == depth_count and @turns.size <= depth_count
 
+  // No ornament is offered twice.
+  claim every later in 0..@lots.size {
+    every at in 0..later { @lots[at].ornament != @lots[later].ornament }
+  }
+
+  // Everyone starts with 40 to 60 grains, and is first seen at their true weight.
+  claim every who: Diatom {
+    40 <= @opening.of(who).grains <= 60 and @opening.of(who).guise == :plain
+  }
+
+  // Every turn kept the rules, starting from the purses that the one before it left.
+  claim every at, turn in @turns {
+    turn.ornament == @lots[at].ornament and keeps_rules(turn, purses_after(@opening, @turns[..at]))
+  }
+
+spec fn purses_after(opening: Each<Purse>, turns: [Turn]) -> Each<Purse> {
+  if turns.size == 0 { opening } else { turns[turns.size - 1].purses }
+}
+
+spec fn keeps_rules(turn: Turn, before: Each<Purse>) -> Bool {
+  every who: Diatom {
+    before.of(who).refusal(turn.moves.of(who)) is none
+      and turn.purses.of(who) == before.of(who).after(turn.moves.of(who), turn.winner == who)
+  }
+}
+
 pub fn Descent.deal(edit rng: random.Rng) -> Descent {
   opening = Each.by(_ => Purse { grains: rng.between(fewest_opening_grains, most_grains) })
   var lots = List<Lot>()
-  for ornament in rng.sample(ornaments.catalog(), depth_count) {
+  drawn = rng.sample(ornaments.catalog(), depth_count)
+  for at, ornament in drawn {
+    invariant lots.size == at and every done in 0..at { lots[done].ornament == drawn[done] }
+
     lots.push(Lot { ornament, favored: Diatom.all[rng.below(Diatom.all.size)] })
   }
 

@@ -10,6 +10,10 @@ pub data Ornament { shape: Shape, stuff: Stuff }
 pub type Theme = shape(Shape) | stuff(Stuff)
 
 pub fn catalog() -> List<Ornament> {
+  claim every later in 0..result.size {
+    every at in 0..later { result[at] != result[later] }
+  }
+
   Shape.all.flat_map(shape => Stuff.all.map(stuff => Ornament { shape, stuff }))
 }
 
