@@ -13,6 +13,11 @@ pub fn winner(bids: Each<Grains>, weights: Each<Weight>, favored: Diatom) -> Dia
     }
   }
 
+  // In a dead heat, nobody is preferred to the one whom the current favors.
+  claim if result is some(won) and won != favored {
+    bids.of(won) != bids.of(favored) or weights.of(won) != weights.of(favored)
+  }
+
   var best = favored
   for who in Diatom.all {
     if priority(who, bids, weights, favored) > priority(best, bids, weights, favored) { best = who }

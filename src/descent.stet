@@ -108,6 +108,21 @@ pub fn Descent.play(edit self, moves: Each<Move>) {
     moves.of(who).bid <= if @last_turn().winner is some(won) { moves.of(won).bid } else { 0 }
   }
 
+  // A pass never wins. A tie goes by the weights last seen, and a dead heat by the current alone.
+  claim if @last_turn().winner is some(won) {
+    moves.of(won).bid > 0 and every who: Diatom {
+      if moves.of(who).bid == moves.of(won).bid {
+        before.of(who).weight() <= before.of(won).weight()
+      }
+    }
+  }
+
+  claim @last_turn().winner == auction.winner(
+    Each.by(who => moves.of(who).bid),
+    Each.by(who => before.of(who).weight()),
+    @lots[old @turns.size].favored,
+  )
+
   // The winner pays exactly the bid, and nobody else gains or loses a grain.
   claim every who: Diatom {
     @purses().of(who).grains
@@ -196,11 +211,28 @@ pub proof fn secrets_are_kept(a: Descent, b: Descent, who: Diatom) {
 // The whole truth about a finished game.
 pub data Ending { opening: Each<Purse>, turns: List<Turn>, shells: Each<Shell> }
 
+spec fn winnings(turns: [Turn], who: Diatom) -> [Ornament] {
+  turns.filter(turn => turn.winner == who).map(turn => turn.ornament)
+}
+
 pub fn Descent.ending(self) -> Ending? {
   // The secrets come out only when there's nothing left to bid for.
   claim (result is none) == (@offer() is not none)
 
+  // What's told is what happened, and each shell has just what it won and what it didn't spend.
+  claim if result is some(told) { told.opening == @opening and told.turns == @turns }
+  claim if result is some(told) {
+    every who: Diatom {
+      told.shells.of(who).ornaments == winnings(@turns, who)
+        and told.shells.of(who).grains == @purses().of(who).grains
+    }
+  }
+
   if @offer() is not none { return none }
+  prove every who: Diatom { @view(who).shell(who) == winnings(@turns, who) } by {
+    sales_match_winnings(@view(who).sales, @turns, who)
+  }
+
   shells = Each.by(who => {
     Shell { ornaments: @view(who).shell(who), grains: @purses().of(who).grains }
   })

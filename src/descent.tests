@@ -64,6 +64,26 @@ test "a speck wins a tie only once it has been seen" {
   expect descent.turns.map(turn => turn.winner) == [Diatom.pillbox, Diatom.you]
 }
 
+test "the ending is kept back until the last auction is over" {
+  var descent = dealt(1)
+  for _ in 0..12 {
+    expect descent.ending() is none
+    descent.play(passes)
+  }
+
+  expect descent.ending() is not none
+}
+
+test "from deal to deal, anyone can win a dead heat" {
+  winners = Set.of(List.filled_by(50, seed => {
+    var descent = Descent { ..dealt(seed), opening: Each.by(_ => Purse { grains: 50 }) }
+    descent.play(Each.by(_ => Move { bid: 1 }))
+    descent.turns[0].winner else panic("everyone bid")
+  }))
+
+  expect winners.size == 5
+}
+
 // The model keeps plain numbers, and works out each trick from how long ago it was taken.
 test "sinking follows true weight plus any trick" (seed: Int, wishes: [Each<Move>; 12]) {
   var descent = dealt(seed)

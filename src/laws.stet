@@ -55,3 +55,17 @@ pub proof fn patience_shows_the_truth(fall: Descent, depth: Int, who: Diatom) {
   sinking_follows_weight(fall, depth + 1, who)
   sinking_follows_weight(fall, depth + 2, who)
 }
+
+// The ornaments that a view credits to a diatom are those that it really won.
+proof fn sales_match_winnings(sales: [Sale], turns: [Turn], who: Diatom) {
+  require sales.size == turns.size
+  require every at, turn in turns {
+    sales[at].ornament == turn.ornament and sales[at].winner == turn.winner
+  }
+
+  claim sales.filter(sale => sale.winner == who).map(sale => sale.ornament) == winnings(turns, who)
+
+  if turns.size > 0 {
+    sales_match_winnings(sales[..sales.size - 1], turns[..turns.size - 1], who)
+  }
+}

@@ -25,6 +25,10 @@ pub fn Ornament.fits(self, theme: Theme) -> Bool {
 }
 
 pub fn set_size(shell: [Ornament], theme: Theme) -> Int {
+  claim result == shell.count(ornament => {
+    theme == :shape(ornament.shape) or theme == :stuff(ornament.stuff)
+  })
+
   shell.count(ornament => ornament.fits(theme))
 }
 
@@ -51,4 +55,10 @@ pub fn finest_theme(shell: [Ornament]) -> Theme {
   finest
 }
 
-pub fn finest_set_size(shell: [Ornament]) -> Int { set_size(shell, finest_theme(shell)) }
+pub fn finest_set_size(shell: [Ornament]) -> Int {
+  // The shell has a set of this size, and none larger.
+  claim any theme: Theme { set_size(shell, theme) == result }
+  claim every theme: Theme { set_size(shell, theme) <= result }
+
+  set_size(shell, finest_theme(shell))
+}
