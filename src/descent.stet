@@ -59,6 +59,15 @@ pub fn Descent.deal(edit rng: random.Rng) -> Descent {
   Descent { opening, lots }
 }
 
+// What really happened so far. Only claims can read these.
+pub spec fn Descent.history(self) -> [Turn] { @turns }
+
+pub spec fn Descent.purses_at(self, depth: Int) -> Each<Purse> {
+  require 0 <= depth <= @turns.size
+
+  purses_after(@opening, @turns[..depth])
+}
+
 // How many auctions have been held.
 pub spec fn Descent.depth(self) -> Int { @turns.size }
 

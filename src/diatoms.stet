@@ -36,7 +36,11 @@ pub proof fn each_has_its_own(values: Each<Int>) {
   }
 }
 
-pub fn Diatom.companions(self) -> List<Diatom> { Diatom.all.filter(other => other != self) }
+pub fn Diatom.companions(self) -> List<Diatom> {
+  claim every other: Diatom { result.has(other) == (other != self) }
+
+  Diatom.all.filter(other => other != self)
+}
 
 expect Each.by(who => who.name.size).of(:needle) == 6
 expect Diatom.needle.companions() == [:you, :pillbox, :ribbon, :moon]

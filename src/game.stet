@@ -1,13 +1,43 @@
 // A whole game, in which the player's move meets those of the four rivals.
 import random
-import ./descent { Descent, Ending }
+import ./descent { Descent, Ending, Turn }
 import ./diatoms { Diatom, Each }
-import ./purse { Move }
+import ./purse { Move, Purse }
 import ./rivals { Whim }
 import ./view { Offer, View }
 
 pub type Game { descent: Descent, whims: List<Each<Whim>> }
   claim @whims.size == view.depth_count
+
+  // The rivals have kept their habits at every depth, whatever the seed and the player's moves.
+  claim every at, turn in @descent.history() {
+    pillbox_keeps_habit(turn.moves.pillbox, took_oil(@descent.history()[..at]))
+      and needle_keeps_habit(turn.moves.needle, @descent.purses_at(at))
+      and turn.moves.ribbon.trick is none
+  }
+
+  // Old Pillbox never takes oil without keeping the glass for a big bid.
+  claim if took_oil(@descent.history()) {
+    @descent.purses_at(@descent.depth()).pillbox.grains >= 18
+  }
+
+// Whether Old Pillbox took oil at the last of these turns.
+spec fn took_oil(turns: [Turn]) -> Bool {
+  turns.size > 0 and turns[turns.size - 1].moves.pillbox.trick == :oil
+}
+
+spec fn pillbox_keeps_habit(move: Move, after_oil: Bool) -> Bool {
+  if after_oil { move.bid >= 18 } else { move.bid <= 16 }
+}
+
+// Needle is last if nobody weighs less than she does.
+spec fn needle_keeps_habit(move: Move, purses: Each<Purse>) -> Bool {
+  if every other: Diatom { purses.of(other).weight() >= purses.needle.weight() } {
+    move.bid == 0 and (move.trick == :speck) == (purses.needle.guise == :plain)
+  } else {
+    move.trick is none
+  }
+}
 
 // All chance is settled here, so the same seed and the same moves give the same game.
 pub fn Game.new(seed: Int) -> Game {

@@ -26,6 +26,15 @@ pub fn choose(view: View, offer: Offer, whim: Whim) -> Move {
       and (view.purse.guise != :fresh(:oil) or result.bid >= min(18, view.purse.grains))
   }
 
+  // He takes it whenever he can afford to and glimpses a match or the last ornament, and only then.
+  claim if view.who == :pillbox {
+    (result.trick == :oil)
+      == (view.purse.guise == :plain
+        and view.purse.grains >= 18
+        and offer.next is some(next)
+        and (view.sales.size == 10 or longing(view.shell(:pillbox), next) is :keen | :smitten))
+  }
+
   // With nobody above her, Needle spends nothing, and clings to a speck if she can. That is the
   // only time that she bluffs.
   spec is_last = every other: Diatom { not view.latest().bearings.of(other).is_above() }
@@ -38,7 +47,25 @@ pub fn choose(view: View, offer: Offer, whim: Whim) -> Move {
     }
   }
 
+  // Ribbon never bluffs, and gives way to anyone well or far below her who is building a set.
   claim if view.who == :ribbon { result.trick is none }
+  claim every other: Diatom {
+    if view.who == :ribbon
+        and other != :ribbon
+        and view.latest().bearings.of(other) is :well_below | :far_below
+        and longing(view.shell(other), offer.ornament) is :keen | :smitten {
+      result.bid == 0
+    }
+  }
+
+  // Little Moon hides a big bid behind a speck whenever she can, and has no other trick.
+  claim if view.who == :moon {
+    if result.bid >= 18 and view.purse.guise == :plain {
+      result.trick == :speck
+    } else {
+      result.trick is none
+    }
+  }
 
   match view.who {
     :pillbox => pillbox_move(view, offer, whim)
@@ -107,6 +134,11 @@ fn moon_move(view: View, ornament: Ornament, whim: Whim) -> Move {
 // to meet them, but no more than a quarter over its worth.
 fn usual_bid(view: View, ornament: Ornament, guesses: Each<Grains>, whim: Whim) -> Grains {
   claim result <= view.purse.grains
+
+  // Apart from the whim, it never bids more than it takes to win, or far more than the worth.
+  claim result - whim <= expected_bid(view, ornament, guesses) + 1
+  claim 4 * (result - whim)
+    <= 5 * worth(view, longing(view.shell(view.who), ornament), view.purse.grains)
 
   value = worth(view, longing(view.shell(view.who), ornament), view.purse.grains)
   expected = expected_bid(view, ornament, guesses)
