@@ -65,7 +65,7 @@ pub spec fn Descent.history(self) -> [Turn] { @turns }
 pub spec fn Descent.purses_at(self, depth: Int) -> Each<Purse> {
   require 0 <= depth <= @turns.size
 
-  purses_after(@opening, @turns[..depth])
+  if depth == 0 { @opening } else { @turns[depth - 1].purses }
 }
 
 // How many auctions have been held.

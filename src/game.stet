@@ -11,19 +11,19 @@ pub type Game { descent: Descent, whims: List<Each<Whim>> }
 
   // The rivals have kept their habits at every depth, whatever the seed and the player's moves.
   claim every at, turn in @descent.history() {
-    pillbox_keeps_habit(turn.moves.pillbox, took_oil(@descent.history()[..at]))
+    pillbox_keeps_habit(turn.moves.pillbox, is_after_oil(@descent.history(), at))
       and needle_keeps_habit(turn.moves.needle, @descent.purses_at(at))
       and turn.moves.ribbon.trick is none
   }
 
   // Old Pillbox never takes oil without keeping the glass for a big bid.
-  claim if took_oil(@descent.history()) {
-    @descent.purses_at(@descent.depth()).pillbox.grains >= 18
+  claim if is_after_oil(@descent.history(), @descent.depth()) {
+    @descent.last_turn().purses.pillbox.grains >= 18
   }
 
-// Whether Old Pillbox took oil at the last of these turns.
-spec fn took_oil(turns: [Turn]) -> Bool {
-  turns.size > 0 and turns[turns.size - 1].moves.pillbox.trick == :oil
+// Whether Old Pillbox took oil at the depth before this one.
+spec fn is_after_oil(turns: [Turn], depth: Int) -> Bool {
+  0 < depth <= turns.size and turns[depth - 1].moves.pillbox.trick == :oil
 }
 
 spec fn pillbox_keeps_habit(move: Move, after_oil: Bool) -> Bool {
@@ -72,12 +72,19 @@ pub fn Game.play(edit self, yours: Move) {
 
   // Only a move against the rules is refused, and then nothing changes.
   claim fails == ((old self).your_view().purse.refusal(yours) is not none)
+  claim if fails refusal { (old self).your_view().purse.refusal(yours) == refusal }
   claim if fails { identical(self, old self) }
 
   claim if succeeds { @follows(old self, yours) }
 
   if @your_view().purse.refusal(yours) is some(refusal) { fail refusal }
-  @descent.play(Each.by(who => if who == :you { yours } else { @rival_move(who) }))
+  moves = Each.by(who => if who == :you { yours } else { @rival_move(who) })
+
+  // The habits hold for these moves, by what really happened and not just by what the rivals saw.
+  prove pillbox_keeps_habit(moves.pillbox, is_after_oil(@descent.history(), @descent.depth()))
+  prove needle_keeps_habit(moves.needle, @descent.purses_at(@descent.depth()))
+
+  @descent.play(moves)
 }
 
 fn Game.rival_move(self, who: Diatom) -> Move {
@@ -92,10 +99,23 @@ fn Game.rival_move(self, who: Diatom) -> Move {
 
 spec fn Game.whim(self, who: Diatom) -> Whim? { @whims.get(@descent.depth())?.of(who) }
 
+pub spec fn Game.looks_like(self, other: Game, who: Diatom) -> Bool {
+  @descent.looks_like(other.descent, who)
+}
+
+// The player is shown no more of the rivals than they are of the player.
+pub proof fn you_know_only_what_you_saw(a: Game, b: Game) {
+  require a.looks_like(b, :you)
+
+  claim a.your_view() == b.your_view() and a.offer() == b.offer()
+
+  descent.secrets_are_kept(a.descent, b.descent, :you)
+}
+
 // A rival with the same whim makes the same move in any two games that look alike to it.
 pub proof fn rivals_know_only_what_they_saw(a: Game, b: Game, who: Diatom) {
   require who != :you and a.offer() is not none
-  require a.descent.looks_like(b.descent, who)
+  require a.looks_like(b, who)
   require a.whim(who) == b.whim(who)
 
   claim a.rival_move(who) == b.rival_move(who)

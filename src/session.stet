@@ -5,6 +5,7 @@ import ./epilogue
 import ./game { Game }
 import ./purse { Move, Refusal }
 import ./story
+import ./view { View }
 import ./wording { wrapped }
 
 const introduction = "THE WEIGHT OF GLASS\n\n"
@@ -69,19 +70,20 @@ pub fn respond(edit game: Game, line: Str) -> Reply {
   // Only quitting or the seabed ends the conversation.
   claim result.is_finished == (commands.parse(line) returns :quit or game.offer() is none)
 
-  command = commands.parse(line) catch slip { return ask_again(game, slip_message(slip)) }
+  seen = game.your_view()
+  command = commands.parse(line) catch slip { return ask_again(seen, slip_message(slip)) }
   match command {
     :move(move) => play(edit game, move)
-    :shells => ask_again(game, "\n{charts.shells(game.your_view())}\n")
-    :watch => ask_again(game, "\n{charts.sightings(game.your_view())}\n")
-    :help => ask_again(game, "\n{help}\n")
+    :shells => ask_again(seen, "\n{charts.shells(seen)}\n")
+    :watch => ask_again(seen, "\n{charts.sightings(seen)}\n")
+    :help => ask_again(seen, "\n{help}\n")
     :quit => Reply { text: "You let go, and the water carries you on.", is_finished: true }
   }
 }
 
 fn play(edit game: Game, move: Move) -> Reply {
   before = game.your_view()
-  game.play(move) catch refusal { return ask_again(game, refusal_message(refusal)) }
+  game.play(move) catch refusal { return ask_again(before, refusal_message(refusal)) }
   Reply {
     text: "\n{story.aftermath(before, game.your_view())}\n\n{next_scene(game)}",
     is_finished: game.offer() is none,
@@ -98,8 +100,8 @@ fn next_scene(game: Game) -> Text {
   "{charts.confessions(ending)}\n\n{epilogue.under_the_microscope(ending.shells)}"
 }
 
-fn ask_again(game: Game, message: Str) -> Reply {
-  Reply { text: "{message}\n{story.prompt(game.your_view().purse)}" }
+fn ask_again(seen: View, message: Str) -> Reply {
+  Reply { text: "{message}\n{story.prompt(seen.purse)}" }
 }
 
 table slip_message(slip: Slip) -> Str {
@@ -111,4 +113,27 @@ table slip_message(slip: Slip) -> Str {
 table refusal_message(refusal: Refusal) -> Str {
   :too_little_glass   => "You don't have that much glass."
   :trick_not_worn_off => "Your last trick hasn't worn off yet."
+}
+
+// Whether the player knows the same about two games that aren't over.
+spec fn seem_the_same(a: Game, b: Game) -> Bool {
+  a.offer() is not none and a.offer() == b.offer() and a.your_view() == b.your_view()
+}
+
+pub proof fn opening_tells_no_secret(a: Game, b: Game) {
+  require seem_the_same(a, b)
+
+  claim opening(a) == opening(b)
+}
+
+// Until the seabed, a reply depends only on the line and on what the player knows before and after
+// it. Nothing calls this. It's a function because a claim can't call `respond`.
+pub fn reply_tells_no_secret(edit a: Game, edit b: Game, line: Str) -> ProofOnly<Bool> {
+  require a.offer() is not none and b.offer() is not none
+  proved require seem_the_same(a, b)
+  claim result
+
+  reply_a = respond(edit a, line)
+  reply_b = respond(edit b, line)
+  proof_only(reply_a == reply_b or not seem_the_same(a, b))
 }
