@@ -1,4 +1,6 @@
 // The Weight of Glass: a quiet auction among sinking diatoms.
+must not panic
+
 import cli
 import io
 import ./game { Game }
@@ -19,6 +21,8 @@ fn converse(seed: Int) {
   var game = Game(seed), input = io.stdin()
   Console.print(session.opening(game))
   while input.read_line() is some(line) {
+    invariant game.offer() is not none
+
     reply = session.respond(edit game, line.utf8_lossy())
     Console.print(reply.text)
     if reply.is_finished { break }

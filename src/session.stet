@@ -82,6 +82,8 @@ pub fn respond(edit game: Game, line: Str) -> Reply {
 }
 
 fn play(edit game: Game, move: Move) -> Reply {
+  require game.offer() is not none
+
   before = game.your_view()
   game.play(move) catch refusal { return ask_again(before, refusal_message(refusal)) }
   Reply {

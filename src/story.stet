@@ -41,6 +41,8 @@ table look_of(shape: Shape, stuff: Stuff) -> Str {
 
 // What is said before the player bids.
 pub fn offering(view: View, offer: Offer) -> Text {
+  require view.sales.size < depth_count
+
   depth = view.sales.size
   (meters, water) = waters[depth]
   ornament = offer.ornament
@@ -89,6 +91,8 @@ pub fn prompt(purse: Purse) -> Text {
 
 // What is said after an auction: who won, and where everyone floats now.
 pub fn aftermath(before: View, after: View) -> Text {
+  require not after.sales.is_empty()
+
   sale = after.sales.last() else panic("there has been an auction")
   prize = ornament_name(sale.ornament)
   paid = before.purse.grains - after.purse.grains
@@ -150,7 +154,7 @@ table flourishes(bearing: Bearing) -> [Str; 3] {
 
 // Gives a line to each place where someone floats, from the highest to the lowest. Only a change
 // gets a flourish.
-pub fn positions(now: Sighting, earlier: Sighting?, depth: Int) -> Text {
+pub fn positions(now: Sighting, earlier: Sighting?, depth: Size) -> Text {
   var lines = List<Text>()
   for bearing in Bearing.all {
     there = Diatom.you.companions().filter(who => now.bearings.of(who) == bearing)
