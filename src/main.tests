@@ -1,5 +1,6 @@
 // These tests run the real main on a simulated machine.
 import server/scenarios { becomes_true, run_command, start_command }
+import ./purse { Move }
 
 fn with_tool(scene: fn()) { scenarios.run(main, autostart: false, scene) }
 
@@ -19,6 +20,46 @@ test "the seed that's printed gives the same game again" with scenarios {
     first = run_command("", input: moves).stdout
     seed = first.words().last() else panic("the seed is the last word")
     expect run_command("--seed {seed}", input: moves).stdout == first
+  })
+}
+
+test "a negative seed, or the largest, can be played again too" with scenarios {
+  seed = each(-5, Int.min_value(), Int.max_value())
+  with_tool(() => {
+    run = run_command("--seed {seed}", input: "pass\n".repeat(12))
+    expect run.exit_code == 0 and run.stdout.ends_with("use --seed {seed}\n")
+  })
+}
+
+test "every line goes to the game as it was typed, and every reply is printed" (
+  seed: Int,
+  moves: [Move; 12],
+) with scenarios {
+  lines = moves.flat_map(move => [Text("1o"), "", "{move.bid} {move.trick?.name else ""}", "watch"])
+    + List.filled(12, Text("pass"))
+  var game = Game(seed), expected = session.opening(game)
+  for line in lines {
+    if game.offer() is not none { expected += "\n" + session.respond(edit game, line).text }
+  }
+
+  // The last line has no line break after it.
+  with_tool(() => {
+    expect run_command("--seed {seed}", input: lines.join("\n")).stdout
+      == "{expected}\n\nTo fall this way again, use --seed {seed}\n"
+  })
+}
+
+test "quitting gives away nothing but the seed" with scenarios {
+  with_tool(() => {
+    run = run_command("--seed 7", input: "30 oil\nquit\npass\n")
+    expect run.exit_code == 0 and run.stderr == ""
+    expect run.stdout.ends_with("""
+      The oil holds you up. Your bid?
+      You let go, and the water carries you on.
+
+      To fall this way again, use --seed 7
+
+      """)
   })
 }
 

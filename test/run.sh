@@ -23,3 +23,9 @@ expect_count 1 'Eleven million years later'
 expect_count 100001 "The water doesn't understand"
 expect_count 1 "You don't have that much glass"
 expect_count 1 'meters down'
+
+# Input that can't be read, as a folder can't, exits with 2.
+code=0
+"$PROGRAM" --seed 7 < . > out 2> errors || code=$?
+[ "$code" = 2 ] || { echo "expected unreadable input to exit with 2, but got $code"; exit 1; }
+grep -q '^glass: ' errors
