@@ -14,6 +14,11 @@ table likely_gap(bearing: Bearing) -> Int {
   :far_below  => 22
 }
 
+// A guess is a weight that would really float where the other was seen.
+pub proof fn guesses_fit_sightings(seen: Bearing) {
+  claim purse.bearing(30, 30 + likely_gap(seen)) == seen
+}
+
 // A guess is kept to what a purse can hold.
 fn guess_from(sighting: Sighting, other: Diatom) -> Grains {
   (sighting.own_weight + likely_gap(sighting.bearings.of(other))).clamp(0, most_grains)

@@ -5,6 +5,9 @@ test "longing grows with the set that an ornament would make" {
   expect longing([rim_of_spines], rim_of_pores) == :keen
   expect longing([rim_of_spines, rim_of_beads], rim_of_pores) == :smitten
   expect longing([rim_of_spines, rim_of_beads], fan_of_ribs) == :idle
+
+  rim_of_ribs = Ornament { shape: :rim, stuff: :ribs }
+  expect longing([rim_of_spines, rim_of_beads, rim_of_pores], rim_of_ribs) == :smitten
 }
 
 test "anything is worth the whole purse at the last depth" {
@@ -35,4 +38,18 @@ test "less is expected from a keen bidder who seems poor" {
   expect expected_bid(view, rim_of_pores, trusting_guesses(view)) == 22
   add_sale(edit view, fan_of_ribs, none, :well_above)
   expect expected_bid(view, rim_of_pores, trusting_guesses(view)) == 20
+}
+
+test "a patient rival believes the middle sighting, whoever else has won meanwhile" {
+  var view = opening_view(:moon, 50, :just_above)
+  add_sale(edit view, fan_of_ribs, :ribbon, :well_above)
+  add_sale(edit view, rim_of_pores, :moon, :level)
+  expect patient_guesses(view).you == 47
+}
+
+test "the bid that's expected is the highest of the others', and never one's own" {
+  (who, rich) = (each(Diatom.all), each(Diatom.all))
+  guesses = Each.by(other => Grains(if other == rich { 50 } else { 5 }))
+  expected = expected_bid(opening_view(who, 50, :level), rim_of_pores, guesses)
+  expect expected == if rich == who { 5 } else { 14 }
 }

@@ -58,7 +58,16 @@ pub fn choose(view: View, offer: Offer, whim: Whim) -> Move {
     }
   }
 
-  // Little Moon hides a big bid behind a speck whenever she can, and has no other trick.
+  // Little Moon pays as if for a pair of her own to spoil anyone's set of three or four.
+  claim every other: Diatom {
+    if view.who == :moon
+        and other != :moon
+        and longing(view.shell(other), offer.ornament) == :smitten {
+      result.bid >= min(worth(view, :keen, view.purse.grains) + whim, view.purse.grains)
+    }
+  }
+
+  // She hides a big bid behind a speck whenever she can, and has no other trick.
   claim if view.who == :moon {
     if result.bid >= 18 and view.purse.guise == :plain {
       result.trick == :speck

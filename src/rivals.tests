@@ -55,3 +55,29 @@ test "Little Moon pays to spoil a set of three, and hides the cost" {
   add_sale(edit view, rim_of_beads, :you, :level)
   expect choose(view, offer_of(rim_of_pores), 0) == Move { bid: 20, trick: :speck }
 }
+
+test "oil lowers every rival's bid but Little Moon's" {
+  who = each(Diatom.you.companions())
+
+  // The player is the only one with glass to fear, and wants the ornament as the rival does.
+  var honest = opening_view(who, 24, :far_above)
+  add_sale(edit honest, rim_of_spines, :you, :level)
+  add_sale(edit honest, rim_of_beads, who, :level)
+  var oiled = copy honest
+  add_sale(edit honest, fan_of_ribs, none, :level)
+  add_sale(edit oiled, fan_of_ribs, none, :well_above)
+
+  saved =
+    choose(honest, offer_of(rim_of_pores), 0).bid - choose(oiled, offer_of(rim_of_pores), 0).bid
+  expect if who == :moon { saved == 0 } else { saved > 0 }
+}
+
+test "at any depth, a rival bids unless a habit says not to" {
+  who = each(Diatom.you.companions())
+  var view = opening_view(who, 40, :far_below)
+  view.opening.bearings.you = :just_above
+  for _ in 0..depth_count {
+    expect choose(view, offer_of(rim_of_pores), 0).bid >= 12
+    add_sale(edit view, fan_of_ribs, none, :just_above)
+  }
+}
