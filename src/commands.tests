@@ -19,6 +19,10 @@ test "anything doubtful is a slip, and not a move" {
   expect parse(line) fails :not_understood
 }
 
+test "a stray mark or letter beside a bid is a slip" {
+  expect parse(each("12,", "12.", "1o", "q1", "12oil", "12\u{a0}oil")) fails :not_understood
+}
+
 test "a trick alone isn't taken as a pass" { expect parse("oil") fails :trick_without_bid }
 
 test "a huge bid is refused, however long" {

@@ -1,3 +1,4 @@
+import ./ornaments { Ornament }
 import ./views { fan_of_ribs, rim_of_beads, rim_of_pores, rim_of_spines }
 
 const bare = Each.by(_ => Shell { ornaments: [], grains: 20 })
@@ -30,4 +31,21 @@ test "the verdict says how a tie was broken" {
     .contains("with more glass. She draws a ring of ink around No. 3: Needle. But")
   expect verdict(Each { ..bare, you: pair, ribbon: pair })
     .contains("just one. She draws a ring of ink around No. 1 and No. 4: you and Ribbon. After")
+}
+
+test "a set of four is called perfect, and is named for what it shares" {
+  pores = ornaments.catalog().filter(ornament => ornament.stuff == :pores)
+  expect description(Shell { ornaments: pores, grains: 0 })
+    .starts_with("A perfect set of four, in pores: a rim of pores, a spiral of pores, ")
+}
+
+test "a shell with a smaller set plays no part in a tie, however many ornaments it has" {
+  adorned = Shell { ornaments: pair.ornaments + [fan_of_ribs], grains: 0 }
+  odd = Shell {
+    ornaments: [fan_of_ribs, rim_of_beads, Ornament { shape: :star, stuff: :pores }],
+    grains: 9,
+  }
+
+  expect verdict(Each { ..bare, you: pair, needle: odd, moon: adorned })
+    .contains("with more ornaments.")
 }

@@ -17,6 +17,10 @@ test "an offering says whose set it would enlarge" {
   add_sale(edit view, Ornament { shape: :star, stuff: :pores }, :you, :level)
   expect matches(view, rim_of_pores)
     == " It would make a set of three for Needle, or a pair for you."
+
+  add_sale(edit view, Ornament { shape: :rim, stuff: :ribs }, :needle, :level)
+  expect matches(view, rim_of_pores)
+    == " It would make a set of four for Needle, or a pair for you."
 }
 
 test "companions are told from the highest to the lowest" {

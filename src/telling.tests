@@ -112,6 +112,24 @@ test "each scene tells the sale, the offer, the glimpse and the purse truly" {
   })
 }
 
+test "each offer says whose largest set it would enlarge, and to what" {
+  in_many_games(told => {
+    for depth, turn in told.ending.turns {
+      (_, some(rest)) = squeezed(told.scenes[depth]).cut_text("Here is a ") else panic("no offer")
+      (offered, _) = rest.cut_text(if depth < 11 { "Farther down" } else { "Nothing glimmers" })
+      clauses = offered.split_text(", or ").list()
+      for who in Diatom.all {
+        won = told.ending.won(depth, who)
+        size = largest_set(won + [turn.ornament])
+        said =
+          clauses.filter(clause => clause.cut_text(" for ").1?.contains(names[Int(who)]) == true)
+        expect said.size == if size >= 2 and size > largest_set(won) { 1 } else { 0 }
+        expect said.all(clause => clause.contains(["a pair", "of three", "of four"][size - 2]))
+      }
+    }
+  })
+}
+
 test "each scene says what your own trick is doing" {
   in_many_games(told => {
     for depth in 1..12 {
@@ -205,6 +223,18 @@ test "the microscope describes each shell, and rings just the finest" {
       expect verdict.contains("No. {at + 1}") == (merits[at] == merits.max())
     }
 
+    [.., second, best] = merits.sorted() else panic("there are five shells")
+    expect verdict.contains(
+      if second == best {
+        "can't choose just one"
+      } else if second.0 < best.0 {
+        "One matching set is finer"
+      } else if second.1 < best.1 {
+        "with more ornaments"
+      } else {
+        "with more glass"
+      }
+    )
     expect verdict.contains("you are full of light") == (merits[0] == merits.max())
   })
 }
