@@ -40,8 +40,10 @@ spec fn purses_after(opening: Each<Purse>, turns: [Turn]) -> Each<Purse> {
 }
 
 spec fn keeps_rules(turn: Turn, before: Each<Purse>) -> Bool {
+  price = if turn.winner is some(won) { turn.moves.of(won).bid } else { 0 }
   every who: Diatom {
     before.of(who).refusal(turn.moves.of(who)) is none
+      and turn.moves.of(who).bid <= price
       and turn.purses.of(who) == before.of(who).after(turn.moves.of(who), turn.winner == who)
   }
 }

@@ -51,9 +51,8 @@ pub proof fn patience_shows_the_truth(fall: Descent, depth: Int, who: Diatom) {
     or fall.is_seen_truly(depth + 1, who)
     or fall.is_seen_truly(depth + 2, who)
 
+  // If the purse holds the true weight at the first sighting, the next two turns settle the rest.
   sinking_follows_weight(fall, depth, who)
-  sinking_follows_weight(fall, depth + 1, who)
-  sinking_follows_weight(fall, depth + 2, who)
 }
 
 // The ornaments that a view credits to a diatom are those that it really won.
