@@ -7,6 +7,8 @@
   far), since the side alone changes too seldom to show a trick. Prices are never told during play.
 - **Do "habits between games" mean that rivals remember you?** Here they don't. Each has the same
   habits in every game, and nothing is saved.
+- **Should quitting ask first?** Here `quit` or just `q` ends the game at once, and `q` is next to `1`
+  on the keyboard. The seed is printed, so the same fall can be played again from the top.
 
 ## Rules that must always hold
 1. Everyone sinks by their true weight plus any trick, and by nothing else.
@@ -24,7 +26,10 @@
 - Everyone is seen once at their true weight before the first auction.
 - A trick is free, and is taken along with a bid, so it first shows after that auction. The next one
   can be taken three depths later.
-- A tied bid goes by the weights last seen, tricks included. If those are equal too, chance decides.
+- A tied bid goes by the weights last seen, tricks included. If those are equal too, the current
+  favors one of the five by chance, and the first tied bidder from there wins, going round in the
+  charts' order. So the odds between two aren't even: you beat Old Pillbox four times in five, and
+  Little Moon once.
 - If everyone passes, the ornament is lost. No ornament is offered twice.
 - Shells that are equal in set, ornaments and glass are chosen together.
 - A trick typed without a bid is refused, and isn't taken as a pass.
@@ -32,8 +37,9 @@
   unreadable input exits with 2.
 - Rivals bid just enough to beat what they expect, up to a little over what an ornament is worth to
   them. So oil can lower their bids, and a speck can make them overpay.
-- Old Pillbox takes oil when he glimpses an ornament that would enlarge his set, or the last one.
+- Old Pillbox takes oil when he glimpses an ornament that would enlarge his set to a pair or more,
+  or the last one, if he has 18 grains and his last oil has worn off.
 - Needle counts a shared last place as last.
-- Ribbon passes if someone well or far below her would enlarge a set with the ornament.
+- Ribbon passes if someone well or far below her would enlarge a set to a pair or more.
 - Little Moon weighs all her sightings since a diatom last won, so she's harder to fool. She pays to
   spoil another's set of three or four, and hides a big bid behind a speck when she can.

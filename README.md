@@ -25,26 +25,45 @@ An ornament is a rim, spiral, star or fan, made of spines, pores, ribs or beads.
 that shares a shape or a stuff wins. Ties go to more ornaments, and then to more glass left.
 
 ## What's proved
-- A diatom's weight is its glass plus its trick, and the lighter of two always floats above.
-- Tricks wear off: of any three sightings in a row, at least one is at a diatom's true weight.
-- Nobody outbid the winner. The winner pays exactly the bid, nobody else pays, and nobody bids glass
-  that they don't have.
-- What a diatom knows of the others depends only on who won what and where they floated. A rival's
-  move comes from that, its own purse, the ornaments in sight and a whim settled at the deal, and
-  never from your sealed bid.
-- Old Pillbox bids over 16 only just after taking oil. He takes it only if he'll keep 18 grains, and
-  then bids at least that. With nobody above her, Needle bids nothing, and clings to a speck if she
-  can. Ribbon never bluffs.
-- Some shell is always chosen, and no other has a larger matching set.
-- The game changes only for a line that's read as a move which the rules allow.
+These hold for every seed and whatever you type.
+
+- **The deal.** Everyone starts with 40 to 60 grains and no trick. Twelve ornaments are offered,
+  none twice, and the one that you glimpse is the one that comes next.
+- **Sinking.** At every depth a diatom weighs the glass that it was dealt, less its winning bids,
+  plus its trick. Every sighting, new or remembered, has the watcher's own weight and the others'
+  places by those weights. Of any three sightings in a row, at least one is at a diatom's true
+  weight.
+- **Auctions.** Nobody outbid the winner, a pass never wins, and a tie goes to whoever was lower.
+  The winner pays exactly the bid, nobody else pays, and nobody bids glass that they don't have.
+- **Rivals know only what they could observe.** A rival makes the same move in any two games with
+  the same winners, sightings and ornaments in sight, if its own purse, tricks and whim were alike.
+  Your sealed bid plays no part, and whims don't change after the deal.
+- **You know no more.** Until the seabed, two games that look alike to you are told in the same
+  words.
+- **Habits.** Old Pillbox bids 18 or more just after taking oil, and 16 or less at any other time.
+  When nobody weighs less than Needle, she bids nothing and clings to a speck if she can, and she
+  bluffs at no other time. Ribbon never bluffs. Little Moon's only trick is a speck, which she takes
+  with every bid of 18 or more that she can.
+- **What sets a habit off.** Given how much each shell wants an ornament and what that is worth, Old
+  Pillbox takes oil, Ribbon gives way and Little Moon spoils a set as NOTES.md says (it spoils them
+  for you, too).
+- **The choice.** Each shell ends with just the ornaments that it won and the glass that it didn't
+  spend. Some shell is always chosen, and the chosen are exactly those that no other beats on its
+  largest set, then its ornaments, then its glass.
+- **Your moves.** Words are read as a move exactly when they spell it. A move that the rules allow
+  is played once, with that bid and that trick, and no other line changes the game. Only quitting or
+  the seabed brings a last reply.
+- **No crashes.** No index, sum or assumption in the program can fail. That leaves out running out
+  of memory, and output that can't be written.
 
 ## What's only tested
-- Reading your commands, the deal, and all of the prose and charts, including that they report the
-  game truly.
-- Which ornaments match, and that each shell ends with the ornaments that it won.
-- The rivals' guesses and prices, and their other habits (NOTES.md has them, and spoils them).
+- That the prose and charts report the game truly, including the verdict. The proofs stop at the
+  facts that they're written from. They're compared with a plain model over 150 whole games.
+- Splitting a line into lower-case words, and `watch`, `shells` and `help`.
+- The command itself: that it hands on each line, prints each reply and nothing more but the seed,
+  repeats a seed's game and exits with the right code.
+- Chance: that whims are unrelated to your purse, and that anyone can win a dead heat.
+- How much a shell wants an ornament, the rivals' guesses and prices, and who is fooled by a trick.
 - Balance, over 3,000 seeded games with simple strategies. Watching wins a little more often than
   ignoring the water or always bidding the same, bluffing wins more again, and each rival wins 15 to
   30 games in a hundred.
-
-Arithmetic and indexes that aren't proved safe are checked as the game runs.
