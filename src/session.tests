@@ -29,6 +29,13 @@ test "looking things up or quitting changes nothing" {
   expect game == Game(7)
 }
 
+test "q, typed for the 1 beside it, doesn't end the game" {
+  var game = Game(7)
+  reply = respond(edit game, "q")
+  expect not reply.is_finished and reply.text.starts_with("The water doesn't understand.")
+  expect game == Game(7)
+}
+
 test "any line gets an answer" (line: Text) {
   var game = Game(7)
   expect not respond(edit game, line).text.is_empty()
