@@ -34,3 +34,27 @@ test "the other commands" {
   expect parse(each("help", "?")) == :help
   expect parse(each("Quit", "q")) == :quit
 }
+
+// Every line that's made by hitting one wrong key, adding one or missing one.
+fn mistypings(meant: Str) -> List<Text> {
+  var lines = List<Text>()
+  for at in 0..=meant.size {
+    (before, after) = (meant[..at], meant[at..])
+    skipped = meant[min(at + 1, meant.size)..]
+    lines.push("{before}{skipped}")
+    for key in u8(' ')..=u8('~') {
+      lines.push("{before}{Char(key)}{after}")
+      lines.push("{before}{Char(key)}{skipped}")
+    }
+  }
+
+  lines
+}
+
+test "no slip of one key quits a game that the player meant to go on with" {
+  var meant: List<Text> = ["", "shells", "watch", "help", "?"]
+  for bid in ["1", "17", "bid 1", "pass"] { meant += [Text(bid), "{bid} oil", "speck {bid}"] }
+  for line in meant.flat_map(line => mistypings(line)) {
+    expect (parse(line) catch _ { Command.help }) != :quit
+  }
+}
