@@ -7,8 +7,6 @@
   far), since the side alone changes too seldom to show a trick. Prices are never told during play.
 - **Do "habits between games" mean that rivals remember you?** Here they don't. Each has the same
   habits in every game, and nothing is saved.
-- **Should quitting ask first?** Here `quit` or just `q` ends the game at once, and `q` is next to `1`
-  on the keyboard. The seed is printed, so the same fall can be played again from the top.
 
 ## Rules that must always hold
 1. Everyone sinks by their true weight plus any trick, and by nothing else.
@@ -33,6 +31,7 @@
 - If everyone passes, the ornament is lost. No ornament is offered twice.
 - Shells that are equal in set, ornaments and glass are chosen together.
 - A trick typed without a bid is refused, and isn't taken as a pass.
+- Only the whole word `quit` quits, since `q` is next to `1` on the keyboard. It doesn't ask first.
 - Quitting, or the end of the input, exits with 0 and reveals nothing but the seed. A wrong option or
   unreadable input exits with 2.
 - Rivals bid just enough to beat what they expect, up to a little over what an ornament is worth to

@@ -7,19 +7,19 @@ pub type Slip = not_understood | trick_without_bid | more_than_any_purse
 
 // A move is a bid or "pass", with at most one trick before or after it. Fails with a Slip.
 pub fn parse(line: Str) -> Command {
-  // A line is read as a move exactly when it spells that move, and only two words mean quit.
+  // A line is read as a move exactly when it spells that move, and only the whole word quits.
   claim every move: Move {
     (succeeds and result == :move(move)) == spells(words_of(line), move)
   }
 
-  claim (succeeds and result == :quit) == (words_of(line) is ["quit" | "q"])
+  claim (succeeds and result == :quit) == (words_of(line) is ["quit"])
 
   words = words_of(line)
   match words {
     ["shells"] => :shells
     ["watch"] => :watch
     ["help" | "?"] => :help
-    ["quit" | "q"] => :quit
+    ["quit"] => :quit
     else => :move(parse_move(words))
   }
 }

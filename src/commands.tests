@@ -32,7 +32,7 @@ test "a huge bid is refused, however long" {
 test "the other commands" {
   expect parse("shells") == :shells and parse("watch") == :watch
   expect parse(each("help", "?")) == :help
-  expect parse(each("Quit", "q")) == :quit
+  expect parse(each("quit", "Quit")) == :quit
 }
 
 // Every line that's made by hitting one wrong key, adding one or missing one.
