@@ -47,6 +47,14 @@ test "seeming poor lowers the bid of a rival who wants the same ornament" {
   expect choose(fooled, offer_of(rim_of_pores), 0).bid == 19
 }
 
+test "a rival outbids what it expects when that takes just what the ornament is worth" {
+  // The pair is worth 21 to Ribbon, and she thinks that it's worth 20 to the player.
+  var view = opening_view(:ribbon, 45, :level)
+  add_sale(edit view, rim_of_spines, :you, :just_above)
+  add_sale(edit view, rim_of_beads, :ribbon, :just_above)
+  expect choose(view, offer_of(rim_of_pores), 0) == Move { bid: 21 }
+}
+
 test "Little Moon pays to spoil a set of three, and hides the cost" {
   var view = opening_view(:moon, 40, :level)
   add_sale(edit view, fan_of_ribs, :moon, :level)
