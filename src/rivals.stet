@@ -149,6 +149,10 @@ fn usual_bid(view: View, ornament: Ornament, guesses: Each<Grains>, whim: Whim) 
   claim 4 * (result - whim)
     <= 5 * worth(view, longing(view.shell(view.who), ornament), view.purse.grains)
 
+  // It never expects to lose an ornament while bidding less than the worth.
+  claim result > expected_bid(view, ornament, guesses)
+    or result >= worth(view, longing(view.shell(view.who), ornament), view.purse.grains)
+
   value = worth(view, longing(view.shell(view.who), ornament), view.purse.grains)
   expected = expected_bid(view, ornament, guesses)
   limit = min((value + expected) / 2, value * 5 / 4)

@@ -55,6 +55,11 @@ test "a rival outbids what it expects when that takes just what the ornament is 
   expect choose(view, offer_of(rim_of_pores), 0) == Move { bid: 21 }
 }
 
+test "a rival with one grain bids it when everyone else seems to have none" {
+  view = opening_view(each(Diatom.you.companions()), 1, :just_above)
+  expect choose(view, offer_of(rim_of_pores), 0) == Move { bid: 1 }
+}
+
 test "Little Moon pays to spoil a set of three, and hides the cost" {
   var view = opening_view(:moon, 40, :level)
   add_sale(edit view, fan_of_ribs, :moon, :level)
