@@ -34,8 +34,9 @@
 - Only the whole word `quit` quits, since `q` is next to `1` on the keyboard. It doesn't ask first.
 - Quitting, or the end of the input, exits with 0 and reveals nothing but the seed. A wrong option or
   unreadable input exits with 2.
-- Rivals bid just enough to beat what they expect, up to a little over what an ornament is worth to
-  them. So oil can lower their bids, and a speck can make them overpay.
+- Rivals bid just enough to beat what they expect. If that's more than the ornament is worth to
+  them, they go halfway, up to a quarter over its worth. So oil can lower their bids, and a speck can
+  make them overpay. A whim then adds 0 to 3 grains, and can count twice in Old Pillbox's big bid.
 - Old Pillbox takes oil when he glimpses an ornament that would enlarge his set to a pair or more,
   or the last one, if he has 18 grains and his last oil has worn off.
 - Needle counts a shared last place as last.

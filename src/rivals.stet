@@ -155,8 +155,8 @@ fn usual_bid(view: View, ornament: Ornament, guesses: Each<Grains>, whim: Whim) 
 
   value = worth(view, longing(view.shell(view.who), ornament), view.purse.grains)
   expected = expected_bid(view, ornament, guesses)
-  limit = min((value + expected) / 2, value * 5 / 4)
-  affordable(view, min(expected + 1, limit) + whim)
+  bid = if expected < value { expected + 1 } else { min((value + expected) / 2, value * 5 / 4) }
+  affordable(view, bid + whim)
 }
 
 fn affordable(view: View, wish: Int) -> Grains { min(wish, view.purse.grains) }
