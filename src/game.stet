@@ -99,6 +99,14 @@ fn Game.rival_move(self, who: Diatom) -> Move {
 
 spec fn Game.whim(self, who: Diatom) -> Whim? { @whims.get(@descent.depth())?.of(who) }
 
+// The habits are claimed of `choose`. This carries them into every game: a rival is shown its own
+// view and the real offer, and what it chooses isn't changed afterward.
+pub proof fn rivals_play_what_they_choose(game: Game, who: Diatom, offer: Offer, whim: Whim) {
+  require who != :you and game.offer() == offer and game.whim(who) == whim
+
+  claim game.rival_move(who) == rivals.choose(game.descent.view(who), offer, whim)
+}
+
 pub spec fn Game.looks_like(self, other: Game, who: Diatom) -> Bool {
   @descent.looks_like(other.descent, who)
 }
