@@ -55,6 +55,9 @@ pub table Longing | percent: Int {
 }
 
 pub fn longing(shell: [Ornament], ornament: Ornament) -> Longing {
+  claim never panics
+  claim terminates
+
   enlarged = finest_set_size(shell + [ornament])
   if enlarged == finest_set_size(shell) { return :idle }
   match enlarged {
@@ -76,6 +79,10 @@ pub fn worth(view: View, longing: Longing, grains: Grains) -> Int {
 // The highest bid to be expected from the others. Their shells are plain to see, but their purses
 // are guesses, which is why a bluff works.
 pub fn expected_bid(view: View, ornament: Ornament, guesses: Each<Grains>) -> Int {
+  require view.sales.size < depth_count
+  claim never panics
+  claim terminates
+
   var highest = 0
   for other in view.who.companions() {
     highest = max(highest, worth(view, longing(view.shell(other), ornament), guesses.of(other)))

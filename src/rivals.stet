@@ -13,6 +13,8 @@ const least_in_big_bid = 18
 
 pub fn choose(view: View, offer: Offer, whim: Whim) -> Move {
   require view.who != :you and view.sales.size < depth_count
+  claim never panics
+  claim terminates
 
   // Rivals play by the same rules as the player.
   claim view.purse.refusal(result) is none
