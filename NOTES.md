@@ -7,6 +7,16 @@
   far), since the side alone changes too seldom to show a trick. Prices are never told during play.
 - **Do "habits between games" mean that rivals remember you?** Here they don't. Each has the same
   habits in every game, and nothing is saved.
+- **Should patient watching pay more?** Here it hardly pays. Over 50,000 games, a simple watcher
+  wins 24.6%, one who believes every trick 24.9%, and always bidding 16 wins 24.4%. A player who
+  ignores the water wins 29.4% by bidding 16 for a first ornament, 18 for a pair, everything for a
+  larger set or the last ornament, and otherwise 14. Watching raises that to 29.7%, and oil as well
+  to 31.2%. For it to matter more, the rivals' prices would have to depend more on their purses.
+- **Should Little Moon see through a trick sooner?** Here she lags behind the water (see below), and
+  over a game her guesses are no better than the others'. She could discount a trick as it fades.
+- **Should a dead heat be even odds?** Here it depends on who is in it (see below), though it evens
+  out over all four rivals. The player is in one in about 4 games in a hundred. The current could
+  instead choose evenly among those who are tied.
 
 ## Rules that must always hold
 1. Everyone sinks by their true weight plus any trick, and by nothing else.
@@ -33,13 +43,15 @@
 - A trick typed without a bid is refused, and isn't taken as a pass.
 - Only the whole word `quit` quits, since `q` is next to `1` on the keyboard. It doesn't ask first.
 - Quitting, or the end of the input, exits with 0 and reveals nothing but the seed. A wrong option or
-  unreadable input exits with 2.
+  unreadable input exits with 2. After unreadable input or Ctrl-C, the seed isn't printed.
 - Rivals bid just enough to beat what they expect. If that's more than the ornament is worth to
   them, they go halfway, up to a quarter over its worth. So oil can lower their bids, and a speck can
   make them overpay. A whim then adds 0 to 3 grains, and can count twice in Old Pillbox's big bid.
 - Old Pillbox takes oil when he glimpses an ornament that would enlarge his set to a pair or more,
   or the last one, if he has 18 grains and his last oil has worn off.
-- Needle counts a shared last place as last.
+- Needle counts a shared last place as last. She passes when she's last, even on the last ornament.
 - Ribbon passes if someone well or far below her would enlarge a set to a pair or more.
-- Little Moon weighs all her sightings since a diatom last won, so she's harder to fool. She pays to
-  spoil another's set of three or four, and hides a big bid behind a speck when she can.
+- Little Moon believes the middle one of her sightings since a diatom last won. So a new trick fools
+  her less than the others, but she can go on believing one that has faded, above all if it was taken
+  with a winning bid. She pays to spoil another's set of three or four, and hides a big bid behind a
+  speck when she can.

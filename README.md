@@ -47,23 +47,29 @@ These hold for every seed and whatever you type.
 - **What sets a habit off.** Given how much each shell wants an ornament and what that is worth, Old
   Pillbox takes oil, Ribbon gives way and Little Moon spoils a set as NOTES.md says (it spoils them
   for you, too).
+- **Prices.** Before any habit changes it, a rival's bid beats the bid that it expects, or else is
+  at least what the ornament is worth to it.
 - **The choice.** Each shell ends with just the ornaments that it won and the glass that it didn't
   spend. Some shell is always chosen, and the chosen are exactly those that no other beats on its
   largest set, then its ornaments, then its glass.
 - **Your moves.** Words are read as a move exactly when they spell it. A move that the rules allow
-  is played once, with that bid and that trick, and no other line changes the game. Only quitting or
-  the seabed brings a last reply.
+  is played once, with that bid and that trick, and no other line changes the game. Only the word
+  `quit` or the seabed brings a last reply.
 - **No crashes.** No index, sum or assumption in the program can fail. That leaves out running out
   of memory, and output that can't be written.
 
 ## What's only tested
 - That the prose and charts report the game truly, including the verdict. The proofs stop at the
-  facts that they're written from. They're compared with a plain model over 150 whole games.
-- Splitting a line into lower-case words, and `watch`, `shells` and `help`.
+  game's own record, before it's handed on to be told. What's printed is compared with a plain model
+  over 150 whole games.
+- Splitting a line into lower-case words, and `watch`, `shells` and `help`. That one wrong key never
+  quits.
 - The command itself: that it hands on each line, prints each reply and nothing more but the seed,
   repeats a seed's game and exits with the right code.
 - Chance: that whims are unrelated to your purse, and that anyone can win a dead heat.
-- How much a shell wants an ornament, the rivals' guesses and prices, and who is fooled by a trick.
-- Balance, over 3,000 seeded games with simple strategies. Watching wins a little more often than
-  ignoring the water or always bidding the same, bluffing wins more again, and each rival wins 15 to
-  30 games in a hundred.
+- How much a shell wants an ornament and what that is worth, what the rivals guess and expect, that
+  they make their usual bid when no habit applies, and who is fooled by a trick.
+- Balance, over 3,000 seeded games. One simple strategy wins a little more often if it watches the
+  water, and more again if it bluffs, and each rival wins 15 to 30 games in a hundred against it.
+  That doesn't show that watching is the best way to play. Always bidding 16 does about as well, and
+  well-chosen bids that ignore the water do better (see NOTES.md).
