@@ -117,3 +117,31 @@ test "sinking follows true weight plus any trick" (seed: Int, wishes: [Each<Move
     }
   }
 }
+
+// Who wins the first auction with these purses and bids, on each of many seeds.
+fn first_winners(grains: Each<Grains>, bids: Each<Grains>) -> List<Diatom?> {
+  List.filled_by(3000, seed => {
+    var descent = Descent {
+      ..dealt(seed),
+      opening: Each.by(who => Purse { grains: grains.of(who) }),
+    }
+
+    descent.play(Each.by(who => Move { bid: bids.of(who) }))
+    descent.turns[0].winner
+  })
+}
+
+// Whether `who` won one in `share`, to within 3 in a hundred.
+fn has_share(winners: [Diatom?], who: Diatom, share: Int) -> Bool {
+  100 * (winners.count(won => won == who) - winners.size / share).abs() <= 3 * winners.size
+}
+
+test "a dead heat with Ribbon is even odds, and nobody who is lighter or bid less has a chance" {
+  winners = first_winners(
+    Each { you: 50, pillbox: 50, needle: 49, ribbon: 50, moon: 60 },
+    Each { you: 17, pillbox: 0, needle: 17, ribbon: 17, moon: 16 },
+  )
+
+  expect winners.all(won => won == :you or won == :ribbon)
+  expect has_share(winners, :you, 2)
+}
