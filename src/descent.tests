@@ -145,3 +145,10 @@ test "a dead heat with Ribbon is even odds, and nobody who is lighter or bid les
   expect winners.all(won => won == :you or won == :ribbon)
   expect has_share(winners, :you, 2)
 }
+
+test "everyone in a dead heat has the same chance, whoever and however many they are" {
+  bids = Each.by(_ => Grains(each(16, 17)))
+  tied = Diatom.all.filter(who => Diatom.all.all(other => bids.of(other) <= bids.of(who)))
+  winners = first_winners(Each.by(_ => Grains(50)), bids)
+  for who in tied { expect has_share(winners, who, tied.size) }
+}
