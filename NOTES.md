@@ -14,9 +14,6 @@
   to 31.2%. For it to matter more, the rivals' prices would have to depend more on their purses.
 - **Should Little Moon see through a trick sooner?** Here she lags behind the water (see below), and
   over a game her guesses are no better than the others'. She could discount a trick as it fades.
-- **Should a dead heat be even odds?** Here it depends on who is in it (see below), though it evens
-  out over all four rivals. The player is in one in about 4 games in a hundred. The current could
-  instead choose evenly among those who are tied.
 
 ## Rules that must always hold
 1. Everyone sinks by their true weight plus any trick, and by nothing else.
@@ -27,6 +24,7 @@
    being last.
 6. The finest matching set is the one that's chosen.
 7. A slip of my fingers never costs me glass or a turn.
+8. A dead heat favors nobody.
 
 ## Other rules
 - Ornaments weigh nothing, so a winner rises by the price that was paid.
@@ -35,9 +33,7 @@
 - A trick is free, and is taken along with a bid, so it first shows after that auction. The next one
   can be taken three depths later.
 - A tied bid goes by the weights last seen, tricks included. If those are equal too, the current
-  favors one of the five by chance, and the first tied bidder from there wins, going round in the
-  charts' order. So the odds between two aren't even: you beat Old Pillbox four times in five, and
-  Little Moon once.
+  chooses evenly among those who are tied. The seed settles the current at each depth.
 - If everyone passes, the ornament is lost. No ornament is offered twice.
 - Shells that are equal in set, ornaments and glass are chosen together.
 - A trick typed without a bid is refused, and isn't taken as a pass.

@@ -35,6 +35,8 @@ These hold for every seed and whatever you type.
   weight.
 - **Auctions.** Nobody outbid the winner, a pass never wins, and a tie goes to whoever was lower.
   The winner pays exactly the bid, nobody else pays, and nobody bids glass that they don't have.
+- **Dead heats.** One of 60 currents settles a tie in both bid and weight, and everyone who is tied
+  wins by just as many of them.
 - **Rivals know only what they could observe.** A rival makes the same move in any two games with
   the same winners, sightings and ornaments in sight, if its own purse, tricks and whim were alike.
   Your sealed bid plays no part, and whims don't change after the deal.
@@ -66,7 +68,8 @@ These hold for every seed and whatever you type.
   quits.
 - The command itself: that it hands on each line, prints each reply and nothing more but the seed,
   repeats a seed's game and exits with the right code.
-- Chance: that whims are unrelated to your purse, and that anyone can win a dead heat.
+- Chance: that whims are unrelated to your purse, and that the seeds draw the currents evenly
+  enough to give everyone in a dead heat the same chance.
 - How much a shell wants an ornament and what that is worth, what the rivals guess and expect, that
   they make their usual bid when no habit applies, and who is fooled by a trick.
 - Balance, over 3,000 seeded games. One simple strategy wins a little more often if it watches the

@@ -2,7 +2,7 @@
 part laws
 
 import random
-import ./auction
+import ./auction { Current, current_count }
 import ./diatoms { Diatom, Each }
 import ./judging { Shell }
 import ./ornaments { Ornament }
@@ -11,8 +11,8 @@ import ./view { Offer, Sale, Sighting, View, depth_count }
 
 pub const fewest_opening_grains = 40
 
-// What waits at one depth, and whom the current favors there in a dead heat.
-type Lot { ornament: Ornament, favored: Diatom }
+// What waits at one depth, and the current that would settle a dead heat there.
+type Lot { ornament: Ornament, current: Current }
 
 // What really happened at one depth, and the purses that it left.
 pub data Turn { ornament: Ornament, moves: Each<Move>, winner: Diatom?, purses: Each<Purse> }
@@ -55,7 +55,7 @@ pub fn Descent.deal(edit rng: random.Rng) -> Descent {
   for at, ornament in drawn {
     invariant lots.size == at and every done in 0..at { lots[done].ornament == drawn[done] }
 
-    lots.push(Lot { ornament, favored: Diatom.all[rng.below(Diatom.all.size)] })
+    lots.push(Lot { ornament, current: rng.below(current_count) })
   }
 
   Descent { opening, lots }
@@ -131,7 +131,7 @@ pub fn Descent.play(edit self, moves: Each<Move>) {
   claim @last_turn().winner == auction.winner(
     Each.by(who => moves.of(who).bid),
     Each.by(who => before.of(who).weight()),
-    @lots[old @turns.size].favored,
+    @lots[old @turns.size].current,
   )
 
   // The winner pays exactly the bid, and nobody else gains or loses a grain.
@@ -148,7 +148,7 @@ pub fn Descent.play(edit self, moves: Each<Move>) {
   lot = @lots[@turns.size]
   held = @purses()
   bids = Each.by(who => moves.of(who).bid)
-  winner = auction.winner(bids, Each.by(who => held.of(who).weight()), lot.favored)
+  winner = auction.winner(bids, Each.by(who => held.of(who).weight()), lot.current)
   purses = Each.by(who => held.of(who).after(moves.of(who), winner == who))
   @turns.push(Turn { ornament: lot.ornament, moves, winner, purses })
 }

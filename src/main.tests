@@ -1,5 +1,6 @@
 // These tests run the real main on a simulated machine.
 import server/scenarios { becomes_true, run_command, start_command }
+import ./diatoms { Diatom }
 import ./purse { Move }
 
 fn with_tool(scene: fn()) { scenarios.run(main, autostart: false, scene) }
@@ -20,6 +21,32 @@ test "the seed that's printed gives the same game again" with scenarios {
     first = run_command("", input: moves).stdout
     seed = first.words().last() else panic("the seed is the last word")
     expect run_command("--seed {seed}", input: moves).stdout == first
+  })
+}
+
+// Whether a player who always passes sees a dead heat in this seed's game.
+fn has_dead_heat(seed: Int) -> Bool {
+  var game = Game(seed)
+  while game.offer() is not none { game.play(Move {}) }
+  ending = game.ending() else panic("the game is over")
+  var purses = ending.opening
+  for turn in ending.turns {
+    ranks = Diatom.all.map(who => (turn.moves.of(who).bid, purses.of(who).weight()))
+    if turn.winner is not none and ranks.count(rank => rank == ranks.max()) > 1 { return true }
+    purses = turn.purses
+  }
+
+  false
+}
+
+test "a game with a dead heat is told the same way twice" with scenarios {
+  seeds = List.filled_by(100, seed => seed).filter(seed => has_dead_heat(seed))
+  expect seeds.size >= 5
+  with_tool(() => {
+    for seed in seeds {
+      first = run_command("--seed {seed}", input: "pass\n".repeat(12))
+      expect run_command("--seed {seed}", input: "pass\n".repeat(12)) == first
+    }
   })
 }
 
