@@ -60,3 +60,10 @@ test "a rival's win, or no sale, is told without a price" {
   add_sale(edit after, fan_of_ribs, winner, :level)
   expect aftermath(before, after).lines()[0] == line
 }
+
+test "four companions far below you aren't one spark" {
+  expect positions(opening_view(:you, 10, :far_below).latest(), none, 1) == """
+    Old Pillbox, Needle, Ribbon and Little Moon hang far below you, sparks in the
+    deep.
+    """
+}
