@@ -67,3 +67,21 @@ test "four companions far below you aren't one spark" {
     deep.
     """
 }
+
+// What is said after the place, when this many companions have newly come there.
+fn flourish_for(count: Int, bearing: Bearing, depth: Size) -> Text {
+  elsewhere: Bearing = if bearing == :level { :far_above } else { :level }
+  earlier = opening_view(:you, 30, elsewhere).latest()
+  bearings = Each.by(who => if 1 <= Int(who) <= count { bearing } else { earlier.bearings.of(who) })
+  told = positions(Sighting { ..earlier, bearings }, earlier, depth).replace("\n", " ")
+  (_, some(rest)) = told.cut_text(" you, ") else panic("a change gets a flourish")
+  Text(rest.cut('.').0)
+}
+
+test "one companion may be called a thing, but several never are" {
+  (count, bearing, depth) = (each(2..=4), each(Bearing.all), each(0..=depth_count))
+  (alone, several) = (flourish_for(1, bearing, depth), flourish_for(count, bearing, depth))
+  singular: [Str; 5] = ["a", "an", "one", "it", "its"]
+  expect not several.words().any(word => singular.has(word))
+  expect (alone != several) == alone.words().any(word => singular.has(word))
+}
