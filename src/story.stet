@@ -141,15 +141,20 @@ pub table place(bearing: Bearing) -> Str {
   :far_below  => "far below"
 }
 
-// Each bearing has a phrase for the sunlit water, the twilight and the dark.
-table flourishes(bearing: Bearing) -> [Str; 3] {
-  :far_above  => ["lost in the dazzle", "dust on the last of the blue", "almost a memory"]
-  :well_above => ["edged with sun", "dark against the blue", "a faint chime overhead"]
-  :just_above => ["shading you a little", "near enough to count pores", "stirring your water"]
-  :level      => ["glint for glint", "grain for grain", "keeping you company"]
-  :just_below => ["in your small shadow", "catching what light you drop", "felt more than seen"]
-  :well_below => ["green with distance", "going gray", "a tremor in the cold"]
-  :far_below  => ["a spark in the deep", "already in the night", "only a wake to follow"]
+// Each bearing has a phrase for the sunlit water, the twilight and the dark. A phrase that calls a
+// diatom something has to agree with how many float there.
+table flourishes(bearing: Bearing, count: Int) -> [Str; 3] {
+  :far_above  | 1 => ["lost in the dazzle", "dust on the last of the blue", "almost a memory"]
+  :far_above  | _ => ["lost in the dazzle", "dust on the last of the blue", "almost memories"]
+  :well_above | 1 => ["edged with sun", "dark against the blue", "a faint chime overhead"]
+  :well_above | _ => ["edged with sun", "dark against the blue", "faint chimes overhead"]
+  :just_above | _ => ["shading you a little", "near enough to count pores", "stirring your water"]
+  :level      | _ => ["glint for glint", "grain for grain", "keeping you company"]
+  :just_below | _ => ["in your small shadow", "catching what light you drop", "felt more than seen"]
+  :well_below | 1 => ["green with distance", "going gray", "a tremor in the cold"]
+  :well_below | _ => ["green with distance", "going gray", "tremors in the cold"]
+  :far_below  | 1 => ["a spark in the deep", "already in the night", "only a wake to follow"]
+  :far_below  | _ => ["sparks in the deep", "already in the night", "only wakes to follow"]
 }
 
 // Gives a line to each place where someone floats, from the highest to the lowest. Only a change
@@ -162,7 +167,8 @@ pub fn positions(now: Sighting, earlier: Sighting?, depth: Size) -> Text {
     is_unchanged = there.all(who => earlier?.bearings.of(who) == bearing)
     verb = ["drift", "hang", "turn"][(depth + lines.size) % 3]
       + if there.size == 1 { "s" } else { "" }
-    flourish = flourishes(bearing)[if depth <= 4 { 0 } else if depth <= 8 { 1 } else { 2 }]
+    light = if depth <= 4 { 0 } else if depth <= 8 { 1 } else { 2 }
+    flourish = flourishes(bearing, there.size)[light]
     lines.push(
       if is_unchanged {
         "{names(there)} still {verb} {place(bearing)} you."

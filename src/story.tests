@@ -78,10 +78,14 @@ fn flourish_for(count: Int, bearing: Bearing, depth: Size) -> Text {
   Text(rest.cut('.').0)
 }
 
+// "A little" counts nothing.
+fn is_singular(flourish: Str) -> Bool {
+  flourish.replace("a little", "").words().any(word => word is "a" | "an" | "one" | "it" | "its")
+}
+
 test "one companion may be called a thing, but several never are" {
   (count, bearing, depth) = (each(2..=4), each(Bearing.all), each(0..=depth_count))
   (alone, several) = (flourish_for(1, bearing, depth), flourish_for(count, bearing, depth))
-  singular: [Str; 5] = ["a", "an", "one", "it", "its"]
-  expect not several.words().any(word => singular.has(word))
-  expect (alone != several) == alone.words().any(word => singular.has(word))
+  expect not is_singular(several)
+  expect (alone != several) == is_singular(alone)
 }
