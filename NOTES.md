@@ -1,19 +1,7 @@
 # Notes
 
 ## Open questions
-- **Which end is "last" for Needle?** Here it's last in the fall: nobody is above her, so she seems
-  the poorest. If it means lowest in the water, she should reach for oil and not for a speck.
-- **How much does "above or below you" tell?** Here it comes with a rough distance (just, well or
-  far), since the side alone changes too seldom to show a trick. Prices are never told during play.
-- **Do "habits between games" mean that rivals remember you?** Here they don't. Each has the same
-  habits in every game, and nothing is saved.
-- **Should patient watching pay more?** Here it hardly pays. Over 50,000 games, a simple watcher
-  wins 24.6%, one who believes every trick 24.9%, and always bidding 16 wins 24.4%. A player who
-  ignores the water wins 29.4% by bidding 16 for a first ornament, 18 for a pair, everything for a
-  larger set or the last ornament, and otherwise 14. Watching raises that to 29.7%, and oil as well
-  to 31.2%. For it to matter more, the rivals' prices would have to depend more on their purses.
-- **Should Little Moon see through a trick sooner?** Here she lags behind the water (see below), and
-  over a game her guesses are no better than the others'. She could discount a trick as it fades.
+None.
 
 ## Rules that must always hold
 1. Everyone sinks by their true weight plus any trick, and by nothing else.
@@ -25,6 +13,7 @@
 6. The finest matching set is the one that's chosen.
 7. A slip of my fingers never costs me glass or a turn.
 8. A dead heat favors nobody.
+9. Watching patiently wins more than ignoring the water or believing every trick.
 
 ## Other rules
 - Ornaments weigh nothing, so a winner rises by the price that was paid.
@@ -43,9 +32,11 @@
 - Rivals bid just enough to beat what they expect. If that's more than the ornament is worth to
   them, they go halfway, up to a quarter over its worth. So oil can lower their bids, and a speck can
   make them overpay. A whim then adds 0 to 3 grains, and can count twice in Old Pillbox's big bid.
+- Rivals don't remember you between games.
 - Old Pillbox takes oil when he glimpses an ornament that would enlarge his set to a pair or more,
   or the last one, if he has 18 grains and his last oil has worn off.
-- Needle counts a shared last place as last. She passes when she's last, even on the last ornament.
+- Needle is last when she's highest in the water, even jointly. She passes there, even on the last
+  ornament.
 - Ribbon passes if someone well or far below her would enlarge a set to a pair or more.
 - Little Moon believes the middle one of her sightings since a diatom last won. So a new trick fools
   her less than the others, but she can go on believing one that has faded, above all if it was taken
