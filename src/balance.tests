@@ -72,3 +72,20 @@ test "against a fair player, everyone wins between 15 and 30 games in a hundred"
     expect 15 * game_count <= 100 * counts.of(who) <= 30 * game_count
   }
 }
+
+test "watching wins 4 more games in a hundred than bidding 16, 18, everything or 14" {
+  set_time_limit(120s)
+  by_rote = wins((seen, offer) => {
+    wish = match longing(seen.shell(:you), offer.ornament) {
+      _ if offer.next is none => most_grains
+      :idle => 14
+      :curious => 16
+      :keen => 18
+      :smitten => most_grains
+    }
+
+    Move { bid: min(wish, seen.purse.grains) }
+  })
+
+  expect 100 * (wins(watcher).you - by_rote.you) >= 4 * game_count
+}
