@@ -13,7 +13,12 @@ None.
 6. The finest matching set is the one that's chosen.
 7. A slip of my fingers never costs me glass or a turn.
 8. A dead heat favors nobody.
-9. Watching patiently wins more than ignoring the water or believing every trick.
+9. Watching patiently wins more than ignoring the water or believing every trick. In games per
+   hundred, over 20,000 seeds that weren't used for tuning, and counting a shared win:
+   - The patient watcher leads the best blind player that a search finds by at least 4, and the
+     trusting watcher by at least 1. It wins more again if it bluffs well.
+   - The blind player wins at most 40.
+   - Each rival wins at least 8 against the patient watcher.
 
 ## Other rules
 - Ornaments weigh nothing, so a winner rises by the price that was paid.
@@ -29,9 +34,13 @@ None.
 - Only the whole word `quit` quits, since `q` is next to `1` on the keyboard. It doesn't ask first.
 - Quitting, or the end of the input, exits with 0 and reveals nothing but the seed. A wrong option or
   unreadable input exits with 2. After unreadable input or Ctrl-C, the seed isn't printed.
-- Rivals bid just enough to beat what they expect. If that's more than the ornament is worth to
-  them, they go halfway, up to a quarter over its worth. So oil can lower their bids, and a speck can
-  make them overpay. A whim then adds 0 to 3 grains, and can count twice in Old Pillbox's big bid.
+- To a rival, an ornament is worth a third to three quarters of a grain more for each grain in its
+  purse. Unless it would make a set of three or four, it's worth less while more are still to come.
+  Anything is worth a grain, and the last ornament is worth the whole purse.
+- Rivals bid enough to beat what they expect, and two thirds of the way on to the ornament's worth.
+  If they expect more than it's worth, they go halfway, up to a tenth over. So oil can lower their
+  bids, and a speck can make them overpay. A whim then adds a grain or none, and can count twice in
+  Old Pillbox's big bid.
 - Rivals don't remember you between games.
 - Old Pillbox takes oil when he glimpses an ornament that would enlarge his set to a pair or more,
   or the last one, if he has 18 grains and his last oil has worn off.

@@ -50,7 +50,8 @@ These hold for every seed and whatever you type.
   Pillbox takes oil, Ribbon gives way and Little Moon spoils a set as NOTES.md says (it spoils them
   for you, too).
 - **Prices.** Before any habit changes it, a rival's bid beats the bid that it expects, or else is
-  at least what the ornament is worth to it.
+  at least what the ornament is worth to it. Apart from its whim, it's at most a tenth over that
+  worth.
 - **The choice.** Each shell ends with just the ornaments that it won and the glass that it didn't
   spend. Some shell is always chosen, and the chosen are exactly those that no other beats on its
   largest set, then its ornaments, then its glass.
@@ -72,7 +73,37 @@ These hold for every seed and whatever you type.
   enough to give everyone in a dead heat the same chance.
 - How much a shell wants an ornament and what that is worth, what the rivals guess and expect, that
   they make their usual bid when no habit applies, and who is fooled by a trick.
-- Balance, over 3,000 seeded games. One simple strategy wins a little more often if it watches the
-  water, and more again if it bluffs, and each rival wins 15 to 30 games in a hundred against it.
-  That doesn't show that watching is the best way to play. Always bidding 16 does about as well, and
-  well-chosen bids that ignore the water do better (see NOTES.md).
+- That each flourish suits the number of diatoms, and that the opening's prices are true.
+- The balance below.
+
+## Balance
+Three players measure whether watching pays. None of them bluffs, or sees more than you're shown.
+Each estimates the rivals' purses, foresees their bids from their habits, and weighs that against
+its own purse, the depth, the shells and the ornaments in sight.
+
+- The **blind player** never looks at the water, and estimates purses from who won what.
+- The **patient watcher** also uses every sighting so far, and allows for each rival's trick.
+- The **trusting watcher** bids by the patient one's rules, but believes the latest sighting.
+
+These are their wins on seeds 0 to 19,999, which weren't used for tuning. A shared win counts.
+
+| Player | Wins in a hundred |
+|-|-:|
+| The best fixed bid from 1 to 60, which is 14 | 19.8 |
+| 16 for a first, 18 for a pair, everything for more or the last, or else 14 | 17.5 |
+| Blind player | 34.7 |
+| Trusting watcher | 37.2 |
+| Patient watcher | 44.5 |
+| Patient watcher who takes oil on glimpsing a match | 46.2 |
+| The same with a speck | 46.6 |
+
+Against the patient watcher, Old Pillbox wins 13.0, Needle 16.9, Ribbon 15.3 and Little Moon 16.2.
+
+The blind player's 120 weights and the patient watcher's each came from the same search, of 6.5
+million games. If the rivals change, search again, and put the rows in tools/balance/found.stet.
+
+    stet build tools/balance/main.stet -o tmp/search
+    tmp/search --sight blind      # about six minutes on four cores
+    tmp/search --sight patient
+    stet build slow/balance.stet -o tmp/balance
+    tmp/balance                   # prints the rates above

@@ -43,7 +43,7 @@ spec fn needle_keeps_habit(move: Move, purses: Each<Purse>) -> Bool {
 pub fn Game.new(seed: Int) -> Game {
   var rng = random.new(seed)
   dealt = Descent.deal(edit rng)
-  whims = List.filled_by(view.depth_count, _ => Each.by(_ => Whim(rng.below(4))))
+  whims = List.filled_by(view.depth_count, _ => Each.by(_ => Whim(rng.below(2))))
   Game { descent: dealt, whims }
 }
 

@@ -36,9 +36,9 @@ test "a whim says nothing of the player's purse" {
     }
   }
 
-  // Each of the four whims should come up about 250 times, for the rich and for the poor.
-  expect counts.size == 12 * 4 * 2 * 4
-  expect counts.all((_, count) => 180 <= count <= 320)
+  // Each of the two whims should come up about 500 times, for the rich and for the poor.
+  expect counts.size == 12 * 4 * 2 * 2
+  expect counts.all((_, count) => 410 <= count <= 590)
 }
 
 test "in any game, Old Pillbox bids big exactly when he has just taken oil" (

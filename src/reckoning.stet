@@ -43,15 +43,17 @@ pub fn patient_guesses(view: View) -> Each<Grains> {
   })
 }
 
-// What any ornament is worth. Without this, a player could win by bidding alike for everything.
-const base_price = 12
-
-// How much a shell wants an ornament, and the share of a purse that this adds to the base price.
-pub table Longing | percent: Int {
-  idle            | 2   // It wouldn't enlarge the finest set.
-  curious         | 4   // It would be the first ornament.
-  keen            | 20  // It would make a pair.
-  smitten         | 50  // It would make a set of three or four.
+// How much a shell wants an ornament. That is worth `base` grains and `percent` of the purse, less
+// `thrift` hundredths of a grain for each ornament still to come.
+//
+// The large shares are what make a purse worth watching. Without the thrift, rivals would spend
+// early, and a player could win just by waiting. After a change here, search again for the players
+// in tools/balance.
+pub table Longing | base: Int | percent: Int | thrift: Int {
+  idle            | 3         | 35           | 140  // It wouldn't enlarge the finest set.
+  curious         | -11       | 70           | 150  // It would be the first ornament.
+  keen            | 0         | 55           | 75   // It would make a pair.
+  smitten         | 8         | 65           | 0    // It would make a set of three or four.
 }
 
 pub fn longing(shell: [Ornament], ornament: Ornament) -> Longing {
@@ -71,8 +73,12 @@ pub fn longing(shell: [Ornament], ornament: Ornament) -> Longing {
 pub fn worth(view: View, longing: Longing, grains: Grains) -> Int {
   require view.sales.size < depth_count
 
+  // Anything is worth a grain, and nothing more than the purse.
+  claim min(1, grains) <= result <= grains
+
   depths_left = depth_count - view.sales.size
-  usual = min(base_price + grains * longing.percent / 100, grains)
+  hundredths = 100 * longing.base + grains * longing.percent - longing.thrift * (depths_left - 1)
+  usual = min(max(hundredths / 100, 1), grains)
   usual + (grains - usual) / (depths_left * depths_left)
 }
 

@@ -12,9 +12,18 @@ test "longing grows with the set that an ornament would make" {
 
 test "anything is worth the whole purse at the last depth" {
   var view = opening_view(:moon, 50, :level)
-  expect worth(view, :idle, 50) == 13
+  expect worth(view, :idle, 50) == 5
   for _ in 0..11 { add_sale(edit view, fan_of_ribs, none, :level) }
   expect worth(view, each(Longing.all), 50) == 50
+}
+
+test "ten more grains in the purse make anything worth at least three more" {
+  wanted = each(Longing.all)
+  var view = opening_view(:moon, 50, :level)
+  for _ in 0..depth_count {
+    expect worth(view, wanted, 50) >= worth(view, wanted, 40) + 3
+    add_sale(edit view, fan_of_ribs, none, :level)
+  }
 }
 
 test "oil fools a trusting rival, but not a patient one" {
@@ -35,9 +44,9 @@ test "a patient rival starts afresh when someone wins, and sees through a trick 
 test "less is expected from a keen bidder who seems poor" {
   var view = opening_view(:moon, 50, :level)
   add_sale(edit view, rim_of_spines, :you, :level)
-  expect expected_bid(view, rim_of_pores, trusting_guesses(view)) == 22
-  add_sale(edit view, fan_of_ribs, none, :well_above)
   expect expected_bid(view, rim_of_pores, trusting_guesses(view)) == 20
+  add_sale(edit view, fan_of_ribs, none, :well_above)
+  expect expected_bid(view, rim_of_pores, trusting_guesses(view)) == 15
 }
 
 test "a patient rival believes the middle sighting, whoever else has won meanwhile" {
@@ -51,5 +60,5 @@ test "the bid that's expected is the highest of the others', and never one's own
   (who, rich) = (each(Diatom.all), each(Diatom.all))
   guesses = Each.by(other => Grains(if other == rich { 50 } else { 5 }))
   expected = expected_bid(opening_view(who, 50, :level), rim_of_pores, guesses)
-  expect expected == if rich == who { 5 } else { 14 }
+  expect expected == if rich == who { 1 } else { 7 }
 }

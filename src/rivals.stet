@@ -5,8 +5,9 @@ import ./purse { Grains, Move }
 import ./reckoning { expected_bid, longing, patient_guesses, trusting_guesses, worth }
 import ./view { Offer, View, depth_count }
 
-// The only chance in a rival's decision: a few grains more or less.
-pub type Whim = Int where 0 <= it <= 3
+// The only chance in a rival's decision: one grain more, or not. A larger whim would drown what the
+// water tells.
+pub type Whim = Int where 0 <= it <= 1
 
 const most_in_small_bid = 16
 const least_in_big_bid = 18
@@ -141,15 +142,20 @@ fn moon_move(view: View, ornament: Ornament, whim: Whim) -> Move {
   Move { bid }
 }
 
-// Bids just enough to beat the others. If that's more than the ornament is worth, it goes halfway
-// to meet them, but no more than a quarter over its worth.
+// Bids enough to beat the others and, since their purses are only guesses, two thirds of the way on
+// to the ornament's worth. If they seem ready to pay more than that, it goes halfway to meet them,
+// but no more than a tenth over its worth.
 fn usual_bid(view: View, ornament: Ornament, guesses: Each<Grains>, whim: Whim) -> Grains {
   claim result <= view.purse.grains
 
-  // Apart from the whim, it never bids more than it takes to win, or far more than the worth.
-  claim result - whim <= expected_bid(view, ornament, guesses) + 1
-  claim 4 * (result - whim)
-    <= 5 * worth(view, longing(view.shell(view.who), ornament), view.purse.grains)
+  // Apart from the whim, it goes over the worth only to meet the others, and never far over.
+  spec limit = worth(view, longing(view.shell(view.who), ornament), view.purse.grains)
+  spec enough = expected_bid(view, ornament, guesses) + 1
+  claim result - whim <= max(limit, enough)
+  claim 10 * (result - whim) <= 11 * limit
+
+  // It keeps at least a third of what it could save by bidding just enough to win.
+  claim if enough <= limit { 3 * (limit - (result - whim)) >= limit - enough }
 
   // It never expects to lose an ornament while bidding less than the worth.
   claim result > expected_bid(view, ornament, guesses)
@@ -157,7 +163,12 @@ fn usual_bid(view: View, ornament: Ornament, guesses: Each<Grains>, whim: Whim) 
 
   value = worth(view, longing(view.shell(view.who), ornament), view.purse.grains)
   expected = expected_bid(view, ornament, guesses)
-  bid = if expected < value { expected + 1 } else { min((value + expected) / 2, value * 5 / 4) }
+  bid = if expected < value {
+    (expected + 1 + 2 * value) / 3
+  } else {
+    min((value + expected) / 2, value * 11 / 10)
+  }
+
   affordable(view, bid + whim)
 }
 

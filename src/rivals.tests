@@ -1,4 +1,4 @@
-import ./purse { Bearing }
+import ./purse { Bearing, Purse }
 import ./views { add_sale, fan_of_ribs, opening_view, rim_of_beads, rim_of_pores, rim_of_spines }
 
 fn offer_of(ornament: Ornament) -> Offer { Offer { ornament, next: fan_of_ribs } }
@@ -7,10 +7,11 @@ test "Old Pillbox takes oil when he glimpses a match, and then bids big" {
   var view = opening_view(:pillbox, 40, :level)
   add_sale(edit view, rim_of_spines, :pillbox, :level)
   expect choose(view, Offer { ornament: fan_of_ribs, next: rim_of_pores }, 0)
-    == Move { bid: 12, trick: :oil }
+    == Move { bid: 3, trick: :oil }
 
-  // Without the oil, even a match gets only a small bid.
-  expect choose(view, offer_of(rim_of_pores), 3) == Move { bid: 16 }
+  // Without the oil, even a match gets only a small bid, however rich he is.
+  expect choose(View { ..view, purse: Purse { grains: 60 } }, offer_of(rim_of_pores), 1)
+    == Move { bid: 16 }
   view.purse.guise = :fresh(:oil)
   expect choose(view, offer_of(rim_of_pores), 0) == Move { bid: 18 }
 }
@@ -25,13 +26,13 @@ test "Needle clings to a speck when she's last, even jointly" {
 test "Needle bids again once someone is above her" {
   var view = opening_view(:needle, 40, :well_below)
   add_sale(edit view, fan_of_ribs, none, :just_above)
-  expect choose(view, offer_of(rim_of_pores), 0) == Move { bid: 13 }
+  expect choose(view, offer_of(rim_of_pores), 0) == Move { bid: 2 }
 }
 
 test "seeming rich frightens Ribbon away from your set" {
   var view = opening_view(:ribbon, 40, :level)
   add_sale(edit view, rim_of_spines, :you, :just_below)
-  expect choose(view, offer_of(rim_of_pores), 0) == Move { bid: 16 }
+  expect choose(view, offer_of(rim_of_pores), 0) == Move { bid: 2 }
   add_sale(edit view, fan_of_ribs, none, :well_below)
   expect choose(view, offer_of(rim_of_pores), 0) == Move {}
 }
@@ -43,16 +44,16 @@ test "seeming poor lowers the bid of a rival who wants the same ornament" {
   var fooled = copy view
   add_sale(edit view, fan_of_ribs, none, :level)
   add_sale(edit fooled, fan_of_ribs, none, :well_above)
-  expect choose(view, offer_of(rim_of_pores), 0).bid == 20
-  expect choose(fooled, offer_of(rim_of_pores), 0).bid == 19
+  expect choose(view, offer_of(rim_of_pores), 0).bid == 16
+  expect choose(fooled, offer_of(rim_of_pores), 0).bid == 14
 }
 
 test "a rival outbids what it expects when that takes just what the ornament is worth" {
-  // The pair is worth 21 to Ribbon, and she thinks that it's worth 20 to the player.
-  var view = opening_view(:ribbon, 45, :level)
+  // The pair is worth 16 to Ribbon, and she thinks that it's worth 15 to the player.
+  var view = opening_view(:ribbon, 43, :level)
   add_sale(edit view, rim_of_spines, :you, :just_above)
   add_sale(edit view, rim_of_beads, :ribbon, :just_above)
-  expect choose(view, offer_of(rim_of_pores), 0) == Move { bid: 21 }
+  expect choose(view, offer_of(rim_of_pores), 0) == Move { bid: 16 }
 }
 
 test "a rival with one grain bids it when everyone else seems to have none" {
@@ -61,12 +62,12 @@ test "a rival with one grain bids it when everyone else seems to have none" {
 }
 
 test "Little Moon pays to spoil a set of three, and hides the cost" {
-  var view = opening_view(:moon, 40, :level)
+  var view = opening_view(:moon, 50, :level)
   add_sale(edit view, fan_of_ribs, :moon, :level)
-  expect choose(view, offer_of(rim_of_pores), 0) == Move { bid: 12 }
+  expect choose(view, offer_of(rim_of_pores), 0) == Move { bid: 6 }
   add_sale(edit view, rim_of_spines, :you, :level)
   add_sale(edit view, rim_of_beads, :you, :level)
-  expect choose(view, offer_of(rim_of_pores), 0) == Move { bid: 20, trick: :speck }
+  expect choose(view, offer_of(rim_of_pores), 0) == Move { bid: 21, trick: :speck }
 }
 
 test "oil lowers every rival's bid but Little Moon's" {
@@ -89,8 +90,8 @@ test "at any depth, a rival bids unless a habit says not to" {
   who = each(Diatom.you.companions())
   var view = opening_view(who, 40, :far_below)
   view.opening.bearings.you = :just_above
-  for _ in 0..depth_count {
-    expect choose(view, offer_of(rim_of_pores), 0).bid >= 12
+  for least in [1, 2, 3, 5, 6, 8, 9, 12, 13, 16, 16, 16] {
+    expect choose(view, offer_of(rim_of_pores), 0).bid >= least
     add_sale(edit view, fan_of_ribs, none, :just_above)
   }
 }

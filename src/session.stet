@@ -16,9 +16,9 @@ const introduction = "THE WEIGHT OF GLASS\n\n"
   + "At each of twelve depths an ornament is offered, and you all make a sealed bid. Gather a "
   + "matching set, alike in shape (rims, say) or in stuff (pores, say). Glass is weight, so the "
   + "rich sink below you and the poor float above, unless they are bluffing.\n\n"
-  + "Early ornaments usually fetch 15 to 20 grains. Type a bid such as 17, or pass. Type 17 oil to seem "
-  + "poorer afterward, or 17 speck to seem richer. Type watch to recall who floated where, and "
-  + "help for the rest."
+  + "Early ornaments usually fetch 8 to 17 grains, and the rich bid more. Type a bid such as 14, "
+  + "or pass. Type 14 oil to seem poorer afterward, or 14 speck to seem richer. Type watch to "
+  + "recall who floated where, and help for the rest."
 
 const help = """
   17        bid 17 grains

@@ -3,27 +3,27 @@ import ./players { Rules }
 
 pub const blind = Rules {
   rows: [
-    [1337, -5, 71, 25, -6, -64, -11, -24, 4, -13, -6, -95, -27, 71, 10],
-    [1981, -25, 7, 562, 32, -22, 30, -75, 6, -78, 30, -2, -37, 32, -106],
-    [1741, 45, 31, 41, 25, -110, 10, 4, -69, -2, -20, -7, -22, 36, -3],
-    [2017, -14, 60, 613, 19, 7, -34, -18, -2, -7, 10, -40, 6, -29, 65],
-    [2344, -61, 38, -30, 13, -80, -16, -2, 12, 18, -42, 10, -75, 10, 4],
-    [1904, 116, 40, 533, 4, -10, -22, 29, 33, 67, -42, 8, 5, 42, 25],
-    [4527, 5, -29, -11, 5, -3, 38, 47, -32, 5, -25, -57, -30, -5, -6],
-    [2109, -16, 34, 582, -41, 26, -48, 7, -10, 13, 14, -47, 0, 53, -33],
+    [1070, -109, -43, -162, 63, -74, 300, -89, -39, 190, 124, 178, -307, 250, -396],
+    [2028, -79, 81, 512, -23, 79, 121, -63, -38, -138, -325, -140, -6, 2, 105],
+    [1893, -61, 1, 59, 61, -26, -117, -284, -120, 139, 75, 128, -160, 24, 193],
+    [2032, 283, -287, 608, 97, 219, -126, 171, -245, 47, 13, 36, -86, 2, -25],
+    [2266, 82, 126, -111, 14, 131, 79, 151, -18, 42, -42, -210, 100, -146, 2],
+    [1741, 300, -243, 425, 87, -68, -47, -44, -40, 188, 58, 9, -257, 31, -306],
+    [4504, -13, 30, -143, 66, 346, -63, -160, 536, 215, 111, -88, -31, 92, 10],
+    [2124, 283, -178, 276, -134, -110, 98, -45, 53, -31, 26, -141, 18, 131, 16],
   ],
 }
 
 // Found for the patient watcher. The trusting watcher and the bluffer bid by them too.
 pub const watching = Rules {
   rows: [
-    [1261, -32, 76, 40, 3, -66, 1, 30, -82, -10, -40, -60, -71, 103, 84],
-    [1985, -10, -3, 520, -21, -43, 69, 12, 29, 4, 17, -25, 12, -14, -72],
-    [1761, 41, 22, -29, 8, -33, -5, -13, -87, 0, -38, -35, 34, -9, -40],
-    [2028, 17, 38, 644, 6, -92, -44, -37, -47, 24, -49, -46, 22, -54, 29],
-    [2387, -18, 12, -14, -56, -37, -54, 34, -3, 9, 52, -30, -52, 89, 26],
-    [1930, 123, 43, 528, -4, -12, -11, 53, 25, 100, -33, 18, 20, 53, -34],
-    [4524, 4, 0, -62, -50, -56, -34, 58, -1, -18, -51, -95, 43, 11, 19],
-    [2046, -64, 50, 623, -34, 25, 5, -95, -2, -19, 17, -55, 4, 44, -12],
+    [1104, -42, -44, 314, 61, -90, 100, -28, -6, -220, -127, 80, -196, 462, -4],
+    [1954, -252, 238, 593, 40, 172, 15, 29, 285, 60, 121, -90, -171, -237, -64],
+    [1820, 229, -45, 106, 102, 141, -264, -385, -546, -90, -85, -104, 292, -82, 35],
+    [2436, 180, -185, 409, 67, -267, -122, -129, -700, -144, -155, -92, 63, 109, -43],
+    [2653, -67, 280, -156, -33, 145, -88, 283, 175, 45, -72, 108, -129, -283, -122],
+    [1753, 200, 45, 489, 40, -35, -22, -32, 63, 52, -10, -10, 43, 305, -89],
+    [4686, -313, 247, -239, -94, -118, 80, 97, 172, 281, 65, 38, 53, -27, -294],
+    [2216, 358, 71, 456, 145, -49, 30, -55, -35, 278, 11, 14, 49, 45, -81],
   ],
 }
