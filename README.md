@@ -107,3 +107,6 @@ million games. If the rivals change, search again, and put the rows in tools/bal
     tmp/search --sight patient
     stet build slow/balance.stet -o tmp/balance
     tmp/balance                   # prints the rates above
+
+A far larger search finds a better blind player. As a check, a neural network was once trained on a
+separate copy of the rules, and won 40.8 games in a hundred there. It isn't kept in this project.
