@@ -103,10 +103,12 @@ The blind player's 120 weights and the patient watcher's each came from the same
 million games. If the rivals change, search again, and put the rows in tools/balance/found.stet.
 
     stet build tools/balance/main.stet -o tmp/search
-    tmp/search --sight blind      # about six minutes on four cores
+    tmp/search --sight blind      # about ten minutes on four cores
     tmp/search --sight patient
     stet build slow/balance.stet -o tmp/balance
     tmp/balance                   # prints the rates above
 
 A far larger search finds a better blind player. As a check, a neural network was once trained on a
 separate copy of the rules, and won 40.8 games in a hundred there. It isn't kept in this project.
+Counting it as the blind player, two figures in NOTES.md are just missed: the limit of 40, and the
+lead of 4, which is then 3.7. Trained in the same way to watch patiently, it won 49.5.
