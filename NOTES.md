@@ -20,6 +20,12 @@ None.
    - The blind player wins at most 40.
    - Each rival wins at least 8 against the patient watcher.
 
+   The project's own search is the measure. Over 4,000 seasons, the patient watcher also wins more
+   than the trusting watcher, the blind player and always bidding 14.
+10. In every season, everyone is dealt each band exactly once, and no two share a band in a fall.
+11. Stopping and resuming changes nothing: no move whose result I saw is lost, repeated or taken
+    back.
+
 ## Other rules
 - Ornaments weigh nothing, so a winner rises by the price that was paid.
 - Place in the water shows weight now. It doesn't build up from depth to depth.
@@ -51,3 +57,24 @@ None.
   her less than the others, but she can go on believing one that has faded, above all if it was taken
   with a winning bid. She pays to spoil another's set of three or four, and hides a big bid behind a
   speck when she can.
+
+### Seasons
+- Every arrangement of the bands is equally likely, and so is every amount within a band. The seed
+  settles all five falls at the start, so my moves never change a later deal.
+- No glass, ornament or trick carries over. Rivals ignore earlier falls and the standings.
+- Without `--season`, a seed's fall is what it always was, and `next` and `standings` are slips.
+- The standings go by points and then rings. Those still equal are in the microscope's order.
+- `next` is refused during a fall, and a bid between falls. Neither refusal costs anything. There's
+  no `next` after the fifth fall, since the season ends by itself.
+- A season's closing line gives `--season` and the seed, and is the same with or without `--keep`.
+
+### Keeping a season
+- The season is saved at its start, and each move or `next` before its result is shown. Nothing else
+  writes the file, and without `--keep` nothing is written.
+- Resuming doesn't repeat the introduction. Between falls it shows the shells and places that the
+  last fall ended with. A finished season shows its standings and closing scene, and exits with 0.
+- These say what's wrong, exit with 2 and leave the file untouched: a file that's unreadable, empty,
+  cut short, not a season or holds a refused move; a `--seed` that isn't the file's; `--keep` without
+  `--season`; and a save that fails, whose move's result isn't shown.
+- A save also fails if the file was changed meanwhile, so a second run on the same file can't take
+  back the first one's moves. A file that was only removed is written again.
