@@ -30,7 +30,7 @@ pub fn is_chosen(shells: Each<Shell>, who: Diatom) -> Bool {
   Diatom.all.all(other => shells.of(other).merit() <= shells.of(who).merit())
 }
 
-spec fn is_finer(a: Shell, b: Shell) -> Bool {
+pub spec fn is_finer(a: Shell, b: Shell) -> Bool {
   if finest_set_size(a.ornaments) != finest_set_size(b.ornaments) {
     finest_set_size(a.ornaments) > finest_set_size(b.ornaments)
   } else if a.ornaments.size != b.ornaments.size {
