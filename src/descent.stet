@@ -49,7 +49,16 @@ spec fn keeps_rules(turn: Turn, before: Each<Purse>) -> Bool {
 }
 
 pub fn Descent.deal(edit rng: random.Rng) -> Descent {
-  opening = Each.by(_ => Purse { grains: rng.between(fewest_opening_grains, most_grains) })
+  purses = Each.by(_ => Grains(rng.between(fewest_opening_grains, most_grains)))
+  Descent.starting_with(purses, edit rng)
+}
+
+// Deals the ornaments and the currents, for purses that are settled already.
+pub fn Descent.starting_with(purses: Each<Grains>, edit rng: random.Rng) -> Descent {
+  require Diatom.all.all(who => purses.of(who) >= fewest_opening_grains)
+  claim result.opening_grains() == purses and result.depth() == 0
+
+  opening = Each.by(who => Purse { grains: purses.of(who) })
   var lots = List<Lot>()
   drawn = rng.sample(ornaments.catalog(), depth_count)
   for at, ornament in drawn {
@@ -69,6 +78,8 @@ pub spec fn Descent.purses_at(self, depth: Int) -> Each<Purse> {
 
   if depth == 0 { @opening } else { @turns[depth - 1].purses }
 }
+
+pub spec fn Descent.opening_grains(self) -> Each<Grains> { Each.by(who => @opening.of(who).grains) }
 
 // How many auctions have been held.
 pub spec fn Descent.depth(self) -> Int { @turns.size }

@@ -2,7 +2,7 @@
 import random
 import ./descent { Descent, Ending, Turn }
 import ./diatoms { Diatom, Each }
-import ./purse { Move, Purse }
+import ./purse { Grains, Move, Purse }
 import ./rivals { Whim }
 import ./view { Offer, View }
 
@@ -42,10 +42,28 @@ spec fn needle_keeps_habit(move: Move, purses: Each<Purse>) -> Bool {
 // All chance is settled here, so the same seed and the same moves give the same game.
 pub fn Game.new(seed: Int) -> Game {
   var rng = random.new(seed)
-  dealt = Descent.deal(edit rng)
+  with_whims(Descent.deal(edit rng), edit rng)
+}
+
+// A fall of a season, whose purses were dealt along with those of the other falls.
+pub fn Game.starting_with(purses: Each<Grains>, edit rng: random.Rng) -> Game {
+  require Diatom.all.all(who => purses.of(who) >= descent.fewest_opening_grains)
+  claim result.opening_grains() == purses and result.is_untouched()
+
+  with_whims(Descent.starting_with(purses, edit rng), edit rng)
+}
+
+fn with_whims(take dealt: Descent, edit rng: random.Rng) -> Game {
+  proved require dealt.depth() == 0
+
   whims = List.filled_by(view.depth_count, _ => Each.by(_ => Whim(rng.below(2))))
   Game { descent: dealt, whims }
 }
+
+pub spec fn Game.opening_grains(self) -> Each<Grains> { @descent.opening_grains() }
+
+// Whether the first auction is still to come.
+pub spec fn Game.is_untouched(self) -> Bool { @descent.depth() == 0 }
 
 pub fn Game.offer(self) -> Offer? { @descent.offer() }
 

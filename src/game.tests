@@ -75,3 +75,8 @@ test "each shell ends with what it won, and the glass that it didn't spend" (
       == ending.opening.of(who).grains - wins.sum(turn => turn.moves.of(who).bid)
   }
 }
+
+test "a single fall's purses don't come from the bands" {
+  opening = play_out(77, (_, _) => Move {}).opening
+  expect Diatom.all.map(who => Int(opening.of(who).grains)) == [49, 44, 52, 60, 50]
+}

@@ -1,0 +1,97 @@
+// Five falls, played one after another.
+import random
+import ./bands { Fall, fall_count }
+import ./descent { Ending }
+import ./diatoms { Each }
+import ./game { Game }
+import ./purse { Move }
+import ./scoring { Score }
+
+// What the player can do: move in a fall, or begin the next one.
+pub type Step = move(Move) | next
+
+pub type Phase = falling | waiting | over
+
+// A step that doesn't belong in this phase.
+pub data OutOfTurn {}
+
+// Each fall is a Game of its own, which can't see the others or the standings.
+pub type Season { pub readonly seed: Int, falls: List<Game>, pub readonly current: Fall = 0 }
+  claim @falls.size == fall_count and bands.is_fair(@falls.map(fall => fall.opening_grains()))
+
+  // The falls are played in order, and each to its end.
+  claim every at, fall in @falls {
+    (at >= @current or fall.offer() is none) and (at <= @current or fall.is_untouched())
+  }
+
+// All chance is settled here, so no move can change a later fall.
+pub fn Season.new(seed: Int) -> Season {
+  claim result.seed == seed and result.current == 0 and result.game().is_untouched()
+
+  var rng = random.new(seed), falls = List<Game>()
+  dealt = bands.deal(edit rng)
+  for at, purses in dealt {
+    invariant falls.size == at and every done in 0..at {
+      falls[done].opening_grains() == dealt[done] and falls[done].is_untouched()
+    }
+
+    falls.push(Game.starting_with(purses, edit rng))
+  }
+
+  Season { seed, falls }
+}
+
+// The fall that's being played, or else the one that has just ended.
+pub fn Season.game(self) -> read Game { @falls[@current] }
+
+pub fn Season.phase(self) -> Phase {
+  if @game().offer() is not none { return :falling }
+  if @current < fall_count - 1 { :waiting } else { :over }
+}
+
+pub spec fn Season.allows(self, step: Step) -> Bool {
+  match step {
+    :move(move) => @phase() == :falling and @game().your_view().purse.refusal(move) is none
+    :next => @phase() == :waiting
+  }
+}
+
+// Whether this is `before` after exactly this step. No other fall is touched, so a later one is
+// still as it was dealt.
+pub spec fn Season.follows(self, before: Season, step: Step) -> Bool {
+  @seed == before.seed and match step {
+    :move(move) => @current == before.current
+      and @game().follows(before.game(), move)
+      and every at in 0..fall_count { at == @current or @falls[at] == before.falls[at] }
+    :next => @current == before.current + 1 and @falls == before.falls
+  }
+}
+
+// Fails with OutOfTurn, or with a Refusal of the move.
+pub fn Season.play(edit self, step: Step) {
+  claim succeeds == (old self).allows(step)
+  claim if succeeds { @follows(old self, step) } else { identical(self, old self) }
+
+  match (step, @phase()) {
+    (:move(move), :falling) => @falls[@current].play(move)
+    (:next, :waiting) => @current += 1
+    else => fail OutOfTurn {}
+  }
+}
+
+// The scores of the finished falls, in order.
+pub fn Season.scores(self) -> List<Each<Score>> {
+  claim result.size == @current + if @phase() == :falling { 0 } else { 1 }
+  claim every at, scores in result {
+    @falls[at].ending() is some(ending) and scores == scores_of(ending)
+  }
+
+  finished = @current + if @phase() == :falling { 0 } else { 1 }
+  @falls[..finished].map(fall => scores_of(fall.ending() else panic("this fall has ended")))
+}
+
+fn scores_of(ending: Ending) -> Each<Score> {
+  Each.by(
+    who => scoring.score(Each.by(owner => ending.opening.of(owner).grains), ending.shells, who)
+  )
+}
