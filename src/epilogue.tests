@@ -49,3 +49,15 @@ test "a shell with a smaller set plays no part in a tie, however many ornaments 
   expect verdict(Each { ..bare, you: pair, needle: odd, moon: adorned })
     .contains("with more ornaments.")
 }
+
+test "the five slides give the same findings, and share no other prose" {
+  shells = each(Each { ..bare, you: pair }, Each { ..bare, moon: pair })
+  slides = List.filled_by(fall_count, slide => under_the_microscope(shells, slide))
+  paragraphs = slides.flat_map(slide => slide.split_text("\n\n").map(part => Text(part)))
+  expect Set.of(paragraphs).size == paragraphs.size
+  for slide in slides {
+    told = slide.replace("\n", " ")
+    expect told.count("Quite plain.") == 4 and told.count("A matching pair, in rims") == 1
+    expect told.contains("ring of ink around {if shells.you == pair { "No. 1" } else { "No. 5" }}")
+  }
+}

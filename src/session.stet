@@ -99,7 +99,7 @@ fn next_scene(game: Game) -> Text {
   }
 
   ending = game.ending() else panic("the game ends when nothing is offered")
-  "{charts.confessions(ending)}\n\n{epilogue.under_the_microscope(ending.shells)}"
+  "{charts.confessions(ending)}\n\n{epilogue.under_the_microscope(ending.shells, 0)}"
 }
 
 fn ask_again(seen: View, message: Str) -> Reply {
