@@ -1,4 +1,3 @@
-import ./diatoms { Diatom }
 import ./purse { Guise, Purse }
 
 // Plays the current fall to its end, with this bid whenever the purse allows it.
