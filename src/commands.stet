@@ -1,7 +1,7 @@
 // Reads a line that the player typed.
 import ./purse { Grains, Move, Trick }
 
-pub type Command = move(Move) | shells | watch | help | quit
+pub type Command = move(Move) | shells | watch | help | quit | standings | next
 
 pub type Slip = not_understood | trick_without_bid | more_than_any_purse
 
@@ -13,6 +13,7 @@ pub fn parse(line: Str) -> Command {
   }
 
   claim (succeeds and result == :quit) == (words_of(line) is ["quit"])
+  claim (succeeds and result == :next) == (words_of(line) is ["next"])
 
   words = words_of(line)
   match words {
@@ -20,6 +21,8 @@ pub fn parse(line: Str) -> Command {
     ["watch"] => :watch
     ["help" | "?"] => :help
     ["quit"] => :quit
+    ["standings"] => :standings
+    ["next"] => :next
     else => :move(parse_move(words))
   }
 }

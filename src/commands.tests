@@ -31,6 +31,7 @@ test "a huge bid is refused, however long" {
 
 test "the other commands" {
   expect parse("shells") == :shells and parse("watch") == :watch
+  expect parse("standings") == :standings and parse(" Next ") == :next
   expect parse(each("help", "?")) == :help
   expect parse(each("quit", "Quit")) == :quit
 }
@@ -52,7 +53,7 @@ fn mistypings(meant: Str) -> List<Text> {
 }
 
 test "no slip of one key quits a game that the player meant to go on with" {
-  var meant: List<Text> = ["", "shells", "watch", "help", "?"]
+  var meant: List<Text> = ["", "shells", "watch", "help", "?", "standings", "next"]
   for bid in ["1", "17", "bid 1", "pass"] { meant += [Text(bid), "{bid} oil", "speck {bid}"] }
   for line in meant.flat_map(line => mistypings(line)) {
     expect (parse(line) catch _ { Command.help }) != :quit

@@ -125,3 +125,73 @@ test "a reader that goes away ends the game with 141" with scenarios {
     expect process.wait_for_exit(1m) == 141
   })
 }
+
+// The lines of a whole season, with these for each fall.
+fn season_lines(fall: Str) -> Text { "{fall}next\n".repeat(4) + fall }
+
+fn lines_starting(text: Str, start: Str) -> List<Text> {
+  text.lines().filter(line => line.starts_with(start)).map(line => Text(line))
+}
+
+// The band of each purse in each seabed chart.
+fn bands_told(text: Str) -> List<List<Int>> {
+  lines_starting(text, "purse  ").map(line => {
+    line.words().filter_map(word => word.to_int()).map(grains => {
+      expect 40 <= grains <= 60
+      [44, 48, 53, 57].count(least => grains >= least)
+    })
+  })
+}
+
+fn ornaments_told(text: Str) -> List<Text> {
+  lines_starting(text, "Here is a ").map(line => Text(line.cut(',').0))
+}
+
+test "a season of passes is dealt fairly, earns nothing and ends by itself" with scenarios {
+  with_tool(() => {
+    run = run_command("--season --seed 7", input: season_lines("pass\n".repeat(12)) + "unread\n")
+    expect run.exit_code == 0 and run.stderr == "" and run.stdout.count("Your bid?") == 60
+    square = bands_told(run.stdout)
+    expect square.size == 5
+    for at in 0..5 {
+      expect square[at].sorted() == [0, 1, 2, 3, 4]
+      expect square.map(row => row[at]).sorted() == [0, 1, 2, 3, 4]
+    }
+
+    expect run.stdout.count("You earn 0 points") == 5
+    expect lines_starting(run.stdout, "You   ")[4].ends_with("0      0")
+    expect run.stdout.ends_with("snow again.\n\nTo play this season again, use --season --seed 7\n")
+  })
+}
+
+test "bidding 14 meets the same purses and ornaments as passing" with scenarios {
+  var season = Season(7), input = ""
+  while season.phase() != :over {
+    can_bid = season.game().your_view().purse.grains >= 14
+    line = if season.phase() == :waiting { "next" } else if can_bid { "14" } else { "pass" }
+    _ = season_session.respond(edit season, line)
+    input += "{line}\n"
+  }
+
+  with_tool(() => {
+    passing = run_command("--season --seed 7", input: season_lines("pass\n".repeat(12))).stdout
+    bidding = run_command("--season --seed 7", input: input).stdout
+    expect bidding.contains("is yours, for 14") and ornaments_told(bidding).size == 60
+    expect ornaments_told(bidding) == ornaments_told(passing)
+    purses = [bidding, passing].map(told => {
+      lines_starting(told, "purse  ").map(line => line.words().list().join(" "))
+    })
+
+    expect purses[0].size == 5 and purses[0] == purses[1]
+  })
+}
+
+test "the seed that's printed gives the same season again, even after quitting" with scenarios {
+  with_tool(() => {
+    moves = "pass\n".repeat(12) + "next\n14 oil\nquit\npass\n"
+    first = run_command("--season", input: moves)
+    expect first.exit_code == 0 and first.stdout.contains("carries you on.\n\nTo play this season")
+    seed = first.stdout.words().last() else panic("the seed is the last word")
+    expect run_command("--season --seed {seed}", input: moves) == first
+  })
+}

@@ -1,4 +1,5 @@
 // The conversation with the player: a line comes in, and text goes out.
+import ./bands { Fall }
 import ./charts
 import ./commands { Command, Slip }
 import ./epilogue
@@ -8,7 +9,7 @@ import ./story
 import ./view { View }
 import ./wording { wrapped }
 
-const introduction = "THE WEIGHT OF GLASS\n\n"
+pub const introduction = "THE WEIGHT OF GLASS\n\n"
   + "You are a diatom, and you have begun to sink. Four others are going the same way: Old "
   + "Pillbox, who has done everything before; Needle, who cannot bear being last; shy Ribbon; "
   + "and Little Moon, who watches. Each of you carries a secret store of 40 to 60 grains of "
@@ -20,7 +21,7 @@ const introduction = "THE WEIGHT OF GLASS\n\n"
   + "or pass. Type 14 oil to seem poorer afterward, or 14 speck to seem richer. Type watch to "
   + "recall who floated where, and help for the rest."
 
-const help = """
+pub const help = """
   17        bid 17 grains
   pass      bid nothing
   17 oil    bid (or pass), and hold a drop of oil to seem poor
@@ -43,6 +44,8 @@ const help = """
   """
 
 pub data Reply { text: Text, is_finished: Bool = false }
+
+pub const letting_go = "You let go, and the water carries you on."
 
 pub fn opening(game: Game) -> Text {
   positions = story.positions(game.your_view().opening, none, 0)
@@ -77,7 +80,9 @@ pub fn respond(edit game: Game, line: Str) -> Reply {
     :shells => ask_again(seen, "\n{charts.shells(seen)}\n")
     :watch => ask_again(seen, "\n{charts.sightings(seen)}\n")
     :help => ask_again(seen, "\n{help}\n")
-    :quit => Reply { text: "You let go, and the water carries you on.", is_finished: true }
+    :quit => Reply { text: letting_go, is_finished: true }
+    // A single fall has no use for a season's words.
+    :standings | :next => ask_again(seen, slip_message(:not_understood))
   }
 }
 
@@ -92,27 +97,28 @@ fn play(edit game: Game, move: Move) -> Reply {
   }
 }
 
-fn next_scene(game: Game) -> Text {
+// The next offer, or else the seabed and this slide under the microscope.
+pub fn next_scene(game: Game, slide: Fall = 0) -> Text {
   view = game.your_view()
   if game.offer() is some(offer) {
     return "{story.offering(view, offer)}\n\n{story.prompt(view.purse)}"
   }
 
   ending = game.ending() else panic("the game ends when nothing is offered")
-  "{charts.confessions(ending)}\n\n{epilogue.under_the_microscope(ending.shells, 0)}"
+  "{charts.confessions(ending)}\n\n{epilogue.under_the_microscope(ending.shells, slide)}"
 }
 
 fn ask_again(seen: View, message: Str) -> Reply {
   Reply { text: "{message}\n{story.prompt(seen.purse)}" }
 }
 
-table slip_message(slip: Slip) -> Str {
+pub table slip_message(slip: Slip) -> Str {
   :not_understood      => "The water doesn't understand. Try 17, 17 oil, 17 speck, pass or help."
   :trick_without_bid   => "A trick goes with a bid, as in 17 oil or pass speck."
   :more_than_any_purse => refusal_message(:too_little_glass)
 }
 
-table refusal_message(refusal: Refusal) -> Str {
+pub table refusal_message(refusal: Refusal) -> Str {
   :too_little_glass   => "You don't have that much glass."
   :trick_not_worn_off => "Your last trick hasn't worn off yet."
 }

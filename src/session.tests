@@ -1,6 +1,8 @@
 test "a slip or a refused move is explained, and costs nothing" {
   (line, message) = each(
     ("", "The water doesn't understand."),
+    ("next", "The water doesn't understand."),
+    ("standings", "The water doesn't understand."),
     ("speck", "A trick goes with a bid"),
     ("60", "You don't have that much glass."),
     ("1000", "You don't have that much glass."),

@@ -1,0 +1,108 @@
+// The conversation over a season. Each fall is told as session.stet tells a single one.
+import ./bands { fall_count }
+import ./charts
+import ./commands
+import ./purse { Refusal }
+import ./season { OutOfTurn, Season, Step }
+import ./session { Reply }
+import ./standings
+import ./story
+import ./wording { wrapped }
+
+const rules = "A season is five falls, and nothing that you carry outlasts one. Purses come in "
+  + "five bands: 40 to 43, 44 to 47, 48 to 52, 53 to 56, and 57 to 60 grains. Each fall deals one "
+  + "purse from each band, and each of you gets each band once in the season.\n\n"
+  + "A chosen shell earns a ring, worth 5 points, even if it's shared. Everyone also earns 1 point "
+  + "for each companion outdone: one who began that fall richer, and ended with a worse shell. "
+  + "The most points wins the season, then the most rings, and those still equal share it."
+
+const more_commands = """
+  standings  see the purses and points of each finished fall
+  next       begin another fall, once this one has ended
+  """
+
+const beginnings: [Str; fall_count] = [
+  "~ The first fall of five ~\nIt is spring at the top of the sea.",
+  "~ The second fall of five ~\nAnother spring, another bloom, and five who seem to have met.",
+  "~ The third fall of five ~\nA storm has stirred the sea, and you are all new again.",
+  "~ The fourth fall of five ~\nThe ice goes out late this year. You know these faces.",
+  "~ The last fall of five ~\nOne more spring. Nobody says so, but you all linger a little.",
+]
+
+pub fn opening(season: Season) -> Text {
+  "{wrapped(session.introduction)}\n\n{wrapped(rules)}\n"
+    + "Type standings at any time to see the points.\n\n{beginning(season)}"
+}
+
+pub fn respond(edit season: Season, line: Str) -> Reply {
+  require season.phase() != :over
+
+  // A step that the rules allow is taken once, as it was typed. No other line changes the season.
+  claim if commands.parse(line) returns :move(move) and (old season).allows(:move(move)) {
+    season.follows(old season, :move(move))
+  } else if commands.parse(line) returns :next and (old season).allows(:next) {
+    season.follows(old season, :next)
+  } else {
+    identical(season, old season)
+  }
+
+  // Only quitting or the last seabed ends the conversation.
+  claim result.is_finished == (commands.parse(line) returns :quit or season.phase() == :over)
+
+  command = commands.parse(line) catch slip {
+    is_falling = season.phase() == :falling
+    return ask_again(season, if is_falling { session.slip_message(slip) } else { between_falls })
+  }
+
+  match command {
+    :move(move) => play(edit season, :move(move))
+    :next => play(edit season, :next)
+    :standings => ask_again(season, "\n{standings.chart(season.scores())}\n")
+    :shells => ask_again(season, "\n{charts.shells(season.game().your_view())}\n")
+    :watch => ask_again(season, "\n{charts.sightings(season.game().your_view())}\n")
+    :help => ask_again(season, "\n{session.help}\n\n{wrapped(rules)}\n\n{more_commands}\n")
+    :quit => Reply { text: session.letting_go, is_finished: true }
+  }
+}
+
+const between_falls = "There's nothing to bid for now. Try next, standings, watch, shells or help."
+const during_a_fall = "This fall isn't over yet. The next can wait until the seabed."
+
+fn play(edit season: Season, step: Step) -> Reply {
+  before = season.game().your_view()
+  season.play(step) catch e {
+    return ask_again(season, match e {
+      Refusal(refusal) => session.refusal_message(refusal)
+      OutOfTurn(_) => if step == :next { during_a_fall } else { between_falls }
+    })
+  }
+
+  if step == :next { return Reply { text: "\n{beginning(season)}" } }
+  var text = "\n{story.aftermath(before, season.game().your_view())}\n\n"
+    + session.next_scene(season.game(), season.current)
+  if season.phase() != :falling { text += "\n\n{reckoning(season)}" }
+  Reply { text, is_finished: season.phase() == :over }
+}
+
+fn beginning(season: Season) -> Text {
+  positions = story.positions(season.game().your_view().opening, none, 0)
+  "{beginnings[season.current]}\n\n{positions}\n\n{session.next_scene(season.game())}"
+}
+
+// What follows the microscope.
+fn reckoning(season: Season) -> Text {
+  require season.phase() != :falling
+
+  scores = season.scores()
+  after = if season.phase() == :over { standings.closing_scene(scores) } else { prompt(season) }
+  "{standings.earnings(scores[season.current])}\n\n{standings.chart(scores)}\n\n{after}"
+}
+
+fn ask_again(season: Season, message: Str) -> Reply {
+  Reply { text: "{message}\n{prompt(season)}" }
+}
+
+fn prompt(season: Season) -> Text {
+  if season.phase() == :falling { return story.prompt(season.game().your_view().purse) }
+  "Type next when you are ready to fall again."
+}
