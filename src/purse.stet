@@ -1,4 +1,5 @@
 // One diatom's store of glass, the tricks that disguise it, and the weight that they add up to.
+import json { Json }
 
 pub const most_grains = 60
 
@@ -25,6 +26,8 @@ pub data Purse { grains: Grains, guise: Guise = :plain }
 
 // What a diatom does at one depth. A bid of 0 is a pass.
 pub data Move { bid: Grains = 0, trick: Trick? = none }
+
+pub Move is Json
 
 pub type Refusal = too_little_glass | trick_not_worn_off
 

@@ -1,4 +1,5 @@
 // Five falls, played one after another.
+import json { Json }
 import random
 import ./bands { Fall, fall_count }
 import ./descent { Ending }
@@ -10,13 +11,20 @@ import ./scoring { Score }
 // What the player can do: move in a fall, or begin the next one.
 pub type Step = move(Move) | next
 
+pub Step is Json
+
 pub type Phase = falling | waiting | over
 
 // A step that doesn't belong in this phase.
 pub data OutOfTurn {}
 
 // Each fall is a Game of its own, which can't see the others or the standings.
-pub type Season { pub readonly seed: Int, falls: List<Game>, pub readonly current: Fall = 0 }
+pub type Season {
+  pub readonly seed: Int,
+  pub readonly steps: List<Step> = [],
+  pub readonly current: Fall = 0,
+  falls: List<Game>,
+}
   claim @falls.size == fall_count and bands.is_fair(@falls.map(fall => fall.opening_grains()))
 
   // The falls are played in order, and each to its end.
@@ -26,7 +34,8 @@ pub type Season { pub readonly seed: Int, falls: List<Game>, pub readonly curren
 
 // All chance is settled here, so no move can change a later fall.
 pub fn Season.new(seed: Int) -> Season {
-  claim result.seed == seed and result.current == 0 and result.game().is_untouched()
+  claim result.seed == seed and result.steps.is_empty()
+  claim result.current == 0 and result.game().is_untouched()
 
   var rng = random.new(seed), falls = List<Game>()
   dealt = bands.deal(edit rng)
@@ -59,7 +68,7 @@ pub spec fn Season.allows(self, step: Step) -> Bool {
 // Whether this is `before` after exactly this step. No other fall is touched, so a later one is
 // still as it was dealt.
 pub spec fn Season.follows(self, before: Season, step: Step) -> Bool {
-  @seed == before.seed and match step {
+  @seed == before.seed and @steps == before.steps + [step] and match step {
     :move(move) => @current == before.current
       and @game().follows(before.game(), move)
       and every at in 0..fall_count { at == @current or @falls[at] == before.falls[at] }
@@ -77,6 +86,8 @@ pub fn Season.play(edit self, step: Step) {
     (:next, :waiting) => @current += 1
     else => fail OutOfTurn {}
   }
+
+  @steps.push(step)
 }
 
 // The scores of the finished falls, in order.
