@@ -1,7 +1,10 @@
 # Notes
 
 ## Open questions
-None.
+- A failed save should leave the file untouched, and it does, with one exception. If the disk fails
+  only at the last step, syncing the folder, the new file is in place already. The run exits with 2
+  and shows no result, but the season resumes after that move. Putting the old file back on a disk
+  that can't sync could lose the whole season, against rule 11, so it isn't tried. Is that right?
 
 ## Rules that must always hold
 1. Everyone sinks by their true weight plus any trick, and by nothing else.

@@ -4,17 +4,20 @@ must not panic
 import cli
 import io
 import ./game { Game }
+import ./keeping { SeasonFile, Trouble }
+import ./saves { Flaw }
 import ./season { Season }
 import ./season_session
 import ./session
 
 // A quiet auction among sinking diatoms. Type help during the game for its rules.
 data Options {
-  seed: Int?,    // play the fall or the season with this number again
-  season: Bool,  // play five falls, dealt fairly
-}
+  seed: Int?,       // play the fall or the season with this number again
+  season: Bool,     // play five falls, dealt fairly
+  keep: cli.File?,  // save the season in this file, or resume the one that's there
+} where season or keep is none, "--keep needs --season"
 
-Options is cli.Cli { seed as "--seed NUMBER" }
+Options is cli.Cli { seed as "--seed NUMBER", keep as "--keep FILE" }
 
 // A fresh seed is kept short enough to type.
 const fresh_seeds = 1_000_000
@@ -34,12 +37,29 @@ fn converse(seed: Int) {
   Console.print("\nTo fall this way again, use --seed {seed}")
 }
 
-// Plays until the season ends, the player quits or the input runs out.
-fn converse_for_season(seed: Int) {
-  var season = Season(seed), input = io.stdin()
+data WrongSeed {}
+
+// Resumes the file's season, or else starts a new one.
+fn open_season(seed: Int?, edit file: SeasonFile?) -> Season {
+  if edit file is some(kept) and kept.load() is some(season) {
+    if seed is not none and seed != season.seed { fail WrongSeed {} }
+    Console.print(season_session.resumption(season))
+    return season
+  }
+
+  season = Season(seed else Random.below(fresh_seeds))
+  if edit file is some(kept) { kept.save(season) }
   Console.print(season_session.opening(season))
+  season
+}
+
+// Plays until the season ends, the player quits or the input runs out.
+fn converse_for_season(seed: Int?, take file: SeasonFile?) {
+  var season = open_season(seed, edit file), input = io.stdin()
   while season.phase() != :over and input.read_line() is some(line) {
+    step_count = season.steps.size
     reply = season_session.respond(edit season, line.utf8_lossy())
+    if season.steps.size > step_count and edit file is some(kept) { kept.save(season) }
     Console.print(reply.text)
     if reply.is_finished { break }
   }
@@ -47,13 +67,22 @@ fn converse_for_season(seed: Int) {
   Console.print("\nTo play this season again, use --season --seed {season.seed}")
 }
 
+fn play(options: Options) {
+  if not options.season { return converse(options.seed else Random.below(fresh_seeds)) }
+  converse_for_season(options.seed, options.keep.map(file => SeasonFile(file.path())))
+}
+
 fn main() -> u8 {
   options = cli.read<Options>("glass") catch e { return cli.report(e) }
-  seed = options.seed else Random.below(fresh_seeds)
-  {
-    if options.season { converse_for_season(seed) } else { converse(seed) }
-  } catch e {
-    return io.report(2, "glass: {e}")
+  play(options) catch e {
+    return io.report(2, match e {
+      io.Error(input) => "glass: {input}"
+      Flaw(flaw) => "glass: can't resume: {flaw.message}"
+      WrongSeed(_) => "glass: can't resume: --seed differs from the file's seed"
+      Trouble(:unreadable(why)) => "glass: can't resume: {why}"
+      Trouble(:unsaved(why)) => "glass: can't save: {why}"
+      Trouble(:changed_meanwhile) => "glass: can't save: something else has changed the file"
+    })
   }
 
   0

@@ -1,5 +1,8 @@
 // These tests run the real main on a simulated machine.
-import server/scenarios { becomes_true, run_command, start_command }
+import server/scenarios {
+  becomes_true, power_loss, read_file, remove_file, run_command, set_disk_fault, start_command,
+  write_file, HostProcess,
+}
 import ./diatoms { Diatom }
 import ./purse { Move }
 
@@ -193,5 +196,188 @@ test "the seed that's printed gives the same season again, even after quitting" 
     expect first.exit_code == 0 and first.stdout.contains("carries you on.\n\nTo play this season")
     seed = first.stdout.words().last() else panic("the seed is the last word")
     expect run_command("--season --seed {seed}", input: moves) == first
+  })
+}
+
+// Up to the oil that's taken at the third depth of the second fall.
+const until_oil = "pass\n".repeat(12) + "next\n14\npass\npass oil\n"
+
+const closing_line = "\nTo play this season again, use --season --seed 7\n"
+
+// What's printed for these lines, without the closing line.
+fn replies(arguments: Str, lines: Str) -> Text {
+  run = run_command(arguments, input: lines)
+  expect run.exit_code == 0 and run.stderr == "" and run.stdout.ends_with(closing_line)
+  Text(run.stdout.trim_suffix(closing_line))
+}
+
+// Types the lines, and waits for the text to be shown.
+fn type_until(process: HostProcess, lines: Str, shown: Str) {
+  process.type_text(lines)
+  expect becomes_true(1s, () => process.stdout().contains(shown))
+}
+
+fn kept_steps() -> List<season.Step> {
+  saves.restore(read_file("dive") else panic("the season was saved")).steps
+}
+
+test "a season that's quit or killed goes on just as if it hadn't stopped" with scenarios {
+  is_killed = each(true, false)
+  rest =
+    "pass speck\nwatch\nstandings\n" + "3\n".repeat(9) + "next\n{"9\npass\n".repeat(12)}".repeat(3)
+  with_tool(() => {
+    first = start_command("--season --seed 7 --keep dive")
+    type_until(first, until_oil, "The oil holds you up.")
+    if is_killed { first.signal(:kill) } else { first.type_text("quit\n") }
+    expect first.wait_for_exit(1s) is not none
+
+    greeting = replies("--season --keep dive", "")
+    expect greeting.starts_with("Fall 2 of 5 goes on.\n\nStandings    Fall 1  Rings")
+    expect greeting.contains("\nYou: ") and greeting.contains(" you, ")
+    expect greeting.contains("(4 of 12)") and greeting.ends_with("holds you up. Your bid?\n")
+
+    resumed = replies("--season --keep dive", rest).trim_prefix(greeting)
+    expect resumed.starts_with("Your last trick hasn't worn off yet.")
+    unbroken = replies("--season --seed 7", until_oil + rest)
+    expect unbroken == replies("--season --seed 7", until_oil) + resumed
+
+    finished = replies("--season --keep dive", "next\nhelp\n")
+    expect finished.starts_with("Standings") and finished.contains(" the season, with ")
+    expect unbroken.ends_with(finished)
+  })
+}
+
+test "stopping after every line changes no reply" with scenarios {
+  lines = season_lines("14 oil\n" + "pass\n".repeat(11)).lines()
+  with_tool(() => {
+    var pieced = replies("--season --seed 7 --keep dive", "")
+    for line in lines {
+      greeting = replies("--season --keep dive", "")
+      expect greeting.lines().all(shown => shown.size < 80)
+      expect greeting.contains("Type next") == (line == "next")
+      expect not greeting.contains("WEIGHT OF GLASS")
+      pieced += replies("--season --keep dive", "{line}\n").trim_prefix(greeting)
+    }
+
+    expect pieced == replies("--season --seed 7", lines.join("\n"))
+  })
+}
+
+// Expects a refusal before any bid is asked for, which leaves the file as it was.
+fn expect_refusal(arguments: Str, why: Str) {
+  before = read_file("dive")
+  run = run_command(arguments, input: "pass\n")
+  expect run.exit_code == 2 and run.stdout == "" and run.stderr.contains(why)
+  expect read_file("dive") == before
+}
+
+test "a kept season takes only its own seed, and only with --season" with scenarios {
+  with_tool(() => {
+    expect_refusal("--keep dive", "--keep needs --season")
+    _ = replies("--season --seed 7 --keep dive", until_oil)
+    expect_refusal("--season --seed 8 --keep dive", "--seed differs")
+    expect_refusal("--keep dive", "--keep needs --season")
+    expect replies("--season --seed 7 --keep dive", "").contains("(4 of 12)")
+  })
+}
+
+test "a file that can't be resumed is refused, and left as it was" with scenarios {
+  with_tool(() => {
+    _ = replies("--season --seed 7 --keep dive", until_oil)
+    saved = read_file("dive") else panic("the season was saved")
+    for (contents, why) in [
+      (Text(""), "is empty"),
+      ("eggs\nmilk\n", "isn't a season"),
+      (Text(saved[..saved.size / 2]), "cut short"),
+      (saved.replace("14", "59"), "a move that the rules refuse"),
+    ] {
+      write_file("dive", contents)
+      expect_refusal("--season --keep dive", why)
+    }
+
+    expect_refusal("--season --keep nowhere/dive", "can't save")
+  })
+}
+
+test "a save that fails ends the run, and its move's result isn't shown" with scenarios {
+  (lines, shown, step) =
+    each(("", "Your bid?", "14\n"), ("pass\n".repeat(12), "Type next", "next\n"))
+  fault = each(scenarios.DiskFault.full, :error)
+  with_tool(() => {
+    process = start_command("--season --seed 7 --keep dive")
+    type_until(process, lines, shown)
+    (printed, saved) = (process.stdout(), read_file("dive"))
+    set_disk_fault(fault)
+    process.type_text(step)
+    expect process.wait_for_exit(1s) == 2 and process.stderr().contains("can't save")
+    set_disk_fault(:ok)
+    expect process.stdout() == printed and read_file("dive") == saved
+  })
+}
+
+// NOTES.md says why the old file isn't put back.
+test "if only the folder's sync fails, the move is kept but its result isn't shown" with scenarios {
+  with_tool(() => {
+    process = start_command("--season --seed 7 --keep dive")
+    type_until(process, "", "Your bid?")
+    printed = process.stdout()
+    set_disk_fault(:error_after(1))
+    process.type_text("14\n")
+    expect process.wait_for_exit(1s) == 2 and process.stderr().contains("can't save")
+    set_disk_fault(:ok)
+    expect process.stdout() == printed and kept_steps() == [:move(Move { bid: 14 })]
+  })
+}
+
+test "whatever fails, the season resumes with every move whose result was shown" with scenarios {
+  typed: List<season.Step> = [:move(Move { bid: 3 }), :next, :move(Move { trick: :oil })]
+  with_tool(() => {
+    _ = replies("--season --seed 7 --keep dive", "pass\n".repeat(11))
+    run = simulate(() => run_command("--season --keep dive", input: "3\nnext\npass oil\n"))
+    shown =
+      ["The seabed", "The second fall", "oil holds you"].count(text => run.stdout.contains(text))
+    power_loss()
+    kept = kept_steps()[11..]
+    expect kept.size >= shown and kept == typed[..kept.size]
+    expect run.exit_code != 0 or shown == 3
+    expect replies("--season --keep dive", "").contains("Standings")
+  })
+}
+
+test "whatever fails as a season starts, the same command works afterward" with scenarios {
+  with_tool(() => {
+    run = simulate(() => run_command("--season --seed 7 --keep dive"))
+    power_loss()
+    expect run.stdout == "" or read_file("dive") is not none
+    expect replies("--season --seed 7 --keep dive", "").contains("(1 of 12)")
+  })
+}
+
+test "of two runs that move at once in one file, one is shown and the other refused"
+    with scenarios {
+  with_tool(() => {
+    _ = replies("--season --seed 7 --keep dive", "")
+    runs = [start_command("--season --keep dive"), start_command("--season --keep dive")]
+    for run in runs { type_until(run, "", "Your bid?") }
+    simulate(only: [], () => {
+      for at, run in runs { run.type_text("{at + 1}\nquit\n") }
+      for run in runs { _ = run.wait_for_exit(1m) }
+    })
+
+    [:move(kept)] = kept_steps() else panic("just one move is kept")
+    (first, second) = (runs[kept.bid - 1], runs[2 - kept.bid])
+    expect first.exit_code() == 0 and first.stdout().contains("(2 of 12)")
+    expect second.exit_code() == 2 and not second.stdout().contains("(2 of 12)")
+    expect second.stderr().contains("something else has changed the file")
+  })
+}
+
+test "a file that's removed during a season is written again" with scenarios {
+  with_tool(() => {
+    process = start_command("--season --seed 7 --keep dive")
+    type_until(process, "pass\n", "(2 of 12)")
+    remove_file("dive")
+    type_until(process, "pass\n", "(3 of 12)")
+    expect kept_steps().size == 2
   })
 }

@@ -34,6 +34,20 @@ pub fn opening(season: Season) -> Text {
     + "Type standings at any time to see the points.\n\n{beginning(season)}"
 }
 
+// What is shown in place of the opening, when a kept season is taken up again.
+pub fn resumption(season: Season) -> Text {
+  scores = season.scores()
+  chart = standings.chart(scores)
+  if season.phase() == :over { return "{chart}\n\n{standings.closing_scene(scores)}" }
+
+  seen = season.game().your_view()
+  is_falling = season.phase() == :falling
+  moment = if is_falling { "goes on" } else { "has ended, and this is how it left you" }
+  "Fall {season.current + 1} of {fall_count} {moment}.\n\n{chart}\n\n{charts.shells(seen)}\n\n"
+    + "{story.positions(seen.latest(), none, seen.sales.size)}\n\n"
+    + if is_falling { session.next_scene(season.game()) } else { prompt(season) }
+}
+
 pub fn respond(edit season: Season, line: Str) -> Reply {
   require season.phase() != :over
 

@@ -29,3 +29,45 @@ code=0
 "$PROGRAM" --seed 7 < . > out 2> errors || code=$?
 [ "$code" = 2 ] || { echo "expected unreadable input to exit with 2, but got $code"; exit 1; }
 grep -q '^glass: ' errors
+
+expect_refusal() {
+  code=0
+  echo pass | "$PROGRAM" "$@" > out 2> errors || code=$?
+  [ "$code" = 2 ] && [ -s errors ] && [ ! -s out ] || { echo "'$*' gave $code"; exit 1; }
+}
+
+fall() { yes pass | head -n 12; }
+season() { fall; for _ in 2 3 4 5; do echo next; fall; done; }
+
+# Without --keep, nothing is written.
+mkdir empty
+(cd empty && fall | "$PROGRAM" --seed 77 && season | "$PROGRAM" --season --seed 7) > out
+expect_count 6 'Eleven million years later'
+[ -z "$(ls -A empty)" ]
+
+# A kept season survives a kill, and a flood of slips.
+mkfifo keys
+"$PROGRAM" --season --seed 7 --keep dive < keys > out &
+player=$!
+exec 3> keys
+season | head -n 16 >&3
+for _ in $(seq 600); do
+  [ "$(grep -cF '(4 of 12)' out)" = 2 ] && break
+  sleep 0.1
+done
+kill -KILL "$player"
+wait "$player" 2> /dev/null || true
+exec 3>&-
+{ yes glub | head -n 100000; season | tail -n +17; } | "$PROGRAM" --season --keep dive > out
+expect_count 1 'Fall 2 of 5 goes on'
+expect_count 100000 "The water doesn't understand"
+expect_count 1 '~ The last page ~'
+
+# A folder, a missing folder, deep nesting and a huge file are all refused.
+expect_refusal --season --keep empty
+expect_refusal --season --keep nowhere/dive
+{ printf '{"seed":7,"steps":'; head -c 900000 /dev/zero | tr '\0' '['; } > deep
+expect_refusal --season --keep deep
+head -c 10000000 /dev/zero > huge
+expect_refusal --season --keep huge
+[ "$(wc -c < huge)" -eq 10000000 ]

@@ -1,0 +1,41 @@
+// The file in which a season is kept.
+import io
+import ./saves
+import ./season { Season }
+
+// No season comes near this size, and the limit stops a wrong file from filling the memory.
+const most_bytes = 1_000_000
+
+pub type Trouble = unreadable(io.Error) | unsaved(io.Error) | changed_meanwhile
+
+// `contents` is what this run last read from the file or wrote to it.
+pub type SeasonFile { path: Path, contents: List<u8>? = none }
+
+pub fn SeasonFile.new(path: Path) -> SeasonFile { SeasonFile { path } }
+
+// Returns none if there's no such file. Fails with a Trouble or a Flaw.
+pub fn SeasonFile.load(edit self) -> Season? {
+  contents = io.read(@path, most_bytes) catch e {
+    if e.reason == :missing { return none }
+    if e.reason == :too_large { fail saves.Flaw.not_a_season }
+    fail Trouble.unreadable(e)
+  }
+
+  season = saves.restore(contents)
+  @contents = contents
+  season
+}
+
+// A kill leaves the old file or the new one. Fails with a Trouble.
+pub fn SeasonFile.save(edit self, season: Season) {
+  contents = saves.encode(season).into_bytes()
+  io.update(@path, most_bytes, found => {
+    // Writing over another run's save would take back moves whose results it has shown.
+    if found is some(bytes) and @contents != bytes { fail Trouble.changed_meanwhile }
+    copy contents
+  }) catch io.Error(e) {
+    fail Trouble.unsaved(e)
+  }
+
+  @contents = contents
+}
