@@ -2,11 +2,12 @@
 import /src/diatoms { Diatom }
 import /src/purse { Grains, Trick }
 import ./found
-import ./players { Player, wins }
+import ./players { Player, season_wins, wins }
 
 // The seeds from 0, which the search never plays.
 const game_count = 20_000
 const one_in_a_hundred = game_count / 100
+const season_count = 4000
 
 // Prints the rates, and returns whether every figure is met.
 pub fn measure(fixed_bids: [Grains]) -> Bool {
@@ -26,12 +27,20 @@ pub fn measure(fixed_bids: [Grains]) -> Bool {
     shown("the patient watcher with {trick.name}", your_wins(:bluffer(trick, found.watching)))
   })
 
-  figures: [(Bool, Str); 5] = [
+  patient_seasons = seasons("the patient watcher", :honest(:patient, found.watching))
+  other_seasons = [
+    seasons("the trusting watcher", :honest(:trusting, found.watching)),
+    seasons("the best blind rules", :honest(:blind, found.blind)),
+    seasons("always bidding 14", :fixed(14)),
+  ]
+
+  figures: [(Bool, Str); 6] = [
     (patient - blind >= 4 * one_in_a_hundred, "patience leads every blind player by 4"),
     (patient - trusting >= one_in_a_hundred, "patience leads trust by 1"),
     (blind <= 40 * one_in_a_hundred, "no blind player wins more than 40"),
     (rivals.all(count => count >= 8 * one_in_a_hundred), "each rival wins at least 8"),
     (bluffing.all(count => count > patient), "either trick helps the patient watcher"),
+    (other_seasons.all(count => count < patient_seasons), "patience wins the most seasons"),
   ]
 
   for (is_met, figure) in figures {
@@ -43,8 +52,12 @@ pub fn measure(fixed_bids: [Grains]) -> Bool {
 
 fn your_wins(player: Player) -> Int { wins(player, 0, game_count).you }
 
+fn seasons(label: Str, player: Player) -> Int {
+  shown("seasons for {label}", season_wins(player, season_count), season_count)
+}
+
 // Prints a count of wins as a rate, and passes it on.
-fn shown(label: Str, count: Int) -> Int {
-  Console.print("{(F64(count) / F64(one_in_a_hundred)).to_fixed(1).pad_start(5)}  {label}")
+fn shown(label: Str, count: Int, out_of: Int = game_count) -> Int {
+  Console.print("{(F64(count) / F64(out_of / 100)).to_fixed(1).pad_start(5)}  {label}")
   count
 }

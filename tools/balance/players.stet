@@ -7,6 +7,8 @@ import /src/judging { is_chosen }
 import /src/ornaments { Ornament, Theme, finest_set_size, set_size }
 import /src/purse { Grains, Move, Trick }
 import /src/reckoning { longing }
+import /src/scoring { wins_season }
+import /src/season { Season }
 import /src/view { Offer, View }
 import ./notebook { Notebook, Sight, highest_bid }
 
@@ -33,8 +35,33 @@ pub fn wins(player: Player, first_seed: Int, game_count: Size) -> Each<Int> {
   Each.by(who => verdicts.count(verdict => verdict.of(who)))
 }
 
-pub fn play(player: Player, seed: Int) -> Ending {
-  var game = Game(seed)
+// Of the seasons on the seeds from 0, how many the player wins, alone or not.
+pub fn season_wins(player: Player, season_count: Size) -> Int {
+  verdicts = parallel.filled_by(season_count, seed => {
+    wins_season(play_season(player, seed).scores(), :you)
+  })
+
+  verdicts.count(has_won => has_won)
+}
+
+// The player takes each fall as it would a single one, and learns nothing from earlier deals.
+fn play_season(player: Player, seed: Int) -> Season {
+  var season = Season(seed)
+  while season.phase() != :over {
+    {
+      if season.phase() == :waiting { season.play(:next) }
+      for turn in play_out(player, season.game()).turns { season.play(:move(turn.moves.you)) }
+    } catch _ {
+      panic("a player keeps to the rules")
+    }
+  }
+
+  season
+}
+
+pub fn play(player: Player, seed: Int) -> Ending { play_out(player, Game(seed)) }
+
+fn play_out(player: Player, take game: Game) -> Ending {
   match player {
     :fixed(bid) => play_by_rote(edit game, (_, _) => bid)
     :simple => play_by_rote(edit game, simple_bid)

@@ -37,3 +37,9 @@ test "every game has a winner, and it's never a player who only passes" {
   counts = wins(:fixed(0), 0, 50)
   expect counts.you == 0 and Diatom.all.sum(who => counts.of(who)) >= 50
 }
+
+test "a player takes all five falls of a season, and never wins one by passing" {
+  season = play_season(:fixed(14), 7)
+  expect season.scores().size == 5 and season.steps[0] == :move(Move { bid: 14 })
+  expect season_wins(:fixed(0), 20) == 0 and season_wins(:simple, 50) > 0
+}
