@@ -15,6 +15,8 @@ pub fn SeasonFile.new(path: Path) -> SeasonFile { SeasonFile { path } }
 
 // Returns none if there's no such file. Fails with a Trouble or a Flaw.
 pub fn SeasonFile.load(edit self) -> Season? {
+  claim if succeeds and result is some(season) { saves.is_replayable(season) }
+
   contents = io.read(@path, most_bytes) catch e {
     if e.reason == :missing { return none }
     if e.reason == :too_large { fail saves.Flaw.not_a_season }
@@ -28,6 +30,9 @@ pub fn SeasonFile.load(edit self) -> Season? {
 
 // A kill leaves the old file or the new one. Fails with a Trouble.
 pub fn SeasonFile.save(edit self, season: Season) {
+  // Only a season that will be restored exactly is ever saved.
+  proved require saves.is_replayable(season)
+
   contents = saves.encode(season).into_bytes()
   io.update(@path, most_bytes, found => {
     // Writing over another run's save would take back moves whose results it has shown.

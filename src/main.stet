@@ -41,6 +41,8 @@ data WrongSeed {}
 
 // Resumes the file's season, or else starts a new one.
 fn open_season(seed: Int?, edit file: SeasonFile?) -> Season {
+  claim if succeeds { saves.is_replayable(result) }
+
   if edit file is some(kept) and kept.load() is some(season) {
     if seed is not none and seed != season.seed { fail WrongSeed {} }
     Console.print(season_session.resumption(season))
@@ -53,13 +55,30 @@ fn open_season(seed: Int?, edit file: SeasonFile?) -> Season {
   season
 }
 
+fn answer(edit season: Season, edit file: SeasonFile?, line: Str) -> session.Reply {
+  require season.phase() != :over
+  proved require saves.is_replayable(season)
+  claim saves.is_replayable(season)
+
+  // If a line changes a kept season, there's no reply to show unless the change has been saved.
+  claim (file is none) == (old file is none)
+  claim if succeeds and file is not none and season != old season {
+    any SeasonFile.save(_, saved) returned _ { saved == season }
+  }
+
+  step_count = season.steps.size
+  reply = season_session.respond(edit season, line)
+  if season.steps.size > step_count and edit file is some(kept) { kept.save(season) }
+  reply
+}
+
 // Plays until the season ends, the player quits or the input runs out.
 fn converse_for_season(seed: Int?, take file: SeasonFile?) {
   var season = open_season(seed, edit file), input = io.stdin()
   while season.phase() != :over and input.read_line() is some(line) {
-    step_count = season.steps.size
-    reply = season_session.respond(edit season, line.utf8_lossy())
-    if season.steps.size > step_count and edit file is some(kept) { kept.save(season) }
+    invariant saves.is_replayable(season)
+
+    reply = answer(edit season, edit file, line.utf8_lossy())
     Console.print(reply.text)
     if reply.is_finished { break }
   }
@@ -68,6 +87,10 @@ fn converse_for_season(seed: Int?, take file: SeasonFile?) {
 }
 
 fn play(options: Options) {
+  // Without --keep, nothing is written.
+  claim if options.keep is none { SeasonFile.save never called }
+  claim never uses files except [files.read, SeasonFile.save]
+
   if not options.season { return converse(options.seed else Random.below(fresh_seeds)) }
   converse_for_season(options.seed, options.keep.map(file => SeasonFile(file.path())))
 }

@@ -15,17 +15,69 @@ pub table Flaw | message: LogLine {
 
 // The text ends with its closing brace, so no shorter part of it is a season.
 pub fn encode(season: Season) -> Text {
+  claim json.spells(result, Saved { seed: season.seed, steps: season.steps })
+
   json.encode(Saved { seed: season.seed, steps: season.steps })
 }
 
 // Fails with a Flaw.
 pub fn restore(contents: [u8]) -> Season {
-  if contents.is_empty() { fail Flaw.empty }
-  saved = json.decode_saved<Saved>(contents) catch _ { fail Flaw.not_a_season }
+  claim every saved: Saved {
+    if json.spells(contents, saved) and replayed(saved.seed, saved.steps) is some(season) {
+      succeeds and result == season
+    }
+  }
+
+  claim if succeeds { is_replayable(result) }
+
+  saved = json.decode_saved<Saved>(contents) catch _ {
+    fail if contents.is_empty() { Flaw.empty } else { Flaw.not_a_season }
+  }
+
   var season = Season(saved.seed)
-  for step in saved.steps {
-    season.play(step) catch _ { fail Flaw.refused_step }
+  for at, step in saved.steps {
+    invariant season.seed == saved.seed and season.steps == saved.steps[..at]
+    invariant is_replayable(season)
+
+    season.play(step) catch _ {
+      proof refusal_is_final(saved.seed, saved.steps, at + 1)
+      fail Flaw.refused_step
+    }
   }
 
   season
+}
+
+// Claims replay a season through these two. A proof takes a call that doesn't return for none.
+fn started(seed: Int) -> Season? { Season(seed) }
+
+fn after(take season: Season, step: Step) -> Season? {
+  season.play(step) catch _ { return none }
+  season
+}
+
+spec fn replayed(seed: Int, steps: [Step]) -> Season? {
+  last = steps.last() else return started(seed)
+  after(try replayed(seed, steps[..steps.size - 1]), last)
+}
+
+// Whether the season is just what its seed and its steps make it, with nothing else to remember.
+pub spec fn is_replayable(season: Season) -> Bool { replayed(season.seed, season.steps) == season }
+
+// Once a step is refused, no later one makes a season of the steps again.
+proof fn refusal_is_final(seed: Int, steps: [Step], count: Int) {
+  require 0 <= count <= steps.size
+
+  claim if replayed(seed, steps[..count]) is none { replayed(seed, steps) is none }
+
+  if count < steps.size { refusal_is_final(seed, steps[..steps.size - 1], count) }
+}
+
+// Nothing calls this. It's a function so that it can say that restoring never fails.
+pub fn resuming_changes_nothing(season: Season) -> ProofOnly<Bool> {
+  proved require is_replayable(season)
+  claim succeeds and result
+
+  restored = restore(encode(season))
+  proof_only(restored == season)
 }

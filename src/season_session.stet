@@ -3,6 +3,7 @@ import ./bands { fall_count }
 import ./charts
 import ./commands
 import ./purse { Refusal }
+import ./saves { is_replayable }
 import ./season { OutOfTurn, Season, Step }
 import ./session { Reply }
 import ./standings
@@ -60,6 +61,8 @@ pub fn respond(edit season: Season, line: Str) -> Reply {
     identical(season, old season)
   }
 
+  claim if is_replayable(old season) { is_replayable(season) }
+
   // Only quitting or the last seabed ends the conversation.
   claim result.is_finished == (commands.parse(line) returns :quit or season.phase() == :over)
 
@@ -92,10 +95,9 @@ fn play(edit season: Season, step: Step) -> Reply {
   }
 
   if step == :next { return Reply { text: "\n{beginning(season)}" } }
-  var text = "\n{story.aftermath(before, season.game().your_view())}\n\n"
-    + session.next_scene(season.game(), season.current)
-  if season.phase() != :falling { text += "\n\n{reckoning(season)}" }
-  Reply { text, is_finished: season.phase() == :over }
+  scene = session.after_auction(before, season.game(), season.current)
+  if season.phase() == :falling { return Reply { text: scene } }
+  Reply { text: "{scene}\n\n{reckoning(season)}", is_finished: season.phase() == :over }
 }
 
 fn beginning(season: Season) -> Text {
@@ -119,4 +121,22 @@ fn ask_again(season: Season, message: Str) -> Reply {
 fn prompt(season: Season) -> Text {
   if season.phase() == :falling { return story.prompt(season.game().your_view().purse) }
   "Type next when you are ready to fall again."
+}
+
+// Whether the player knows the same about the fall that each of two seasons is in.
+spec fn seem_the_same(a: Season, b: Season) -> Bool {
+  a.current == b.current and session.seem_the_same(a.game(), b.game())
+}
+
+// During a fall, a reply depends only on the line, on what the player has seen of this fall and on
+// the finished falls' scores. As in session.stet, nothing calls this.
+pub fn reply_tells_no_secret(edit a: Season, edit b: Season, line: Str) -> ProofOnly<Bool> {
+  require a.phase() == :falling and b.phase() == :falling
+  proved require seem_the_same(a, b)
+  proved require if commands.parse(line) returns :standings { a.scores() == b.scores() }
+  claim result
+
+  reply_a = respond(edit a, line)
+  reply_b = respond(edit b, line)
+  proof_only(reply_a == reply_b or not seem_the_same(a, b))
 }

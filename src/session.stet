@@ -91,10 +91,13 @@ fn play(edit game: Game, move: Move) -> Reply {
 
   before = game.your_view()
   game.play(move) catch refusal { return ask_again(before, refusal_message(refusal)) }
-  Reply {
-    text: "\n{story.aftermath(before, game.your_view())}\n\n{next_scene(game)}",
-    is_finished: game.offer() is none,
-  }
+  Reply { text: after_auction(before, game), is_finished: game.offer() is none }
+}
+
+pub fn after_auction(before: View, game: Game, slide: Fall = 0) -> Text {
+  require not game.your_view().sales.is_empty()
+
+  "\n{story.aftermath(before, game.your_view())}\n\n{next_scene(game, slide)}"
 }
 
 // The next offer, or else the seabed and this slide under the microscope.
@@ -124,7 +127,7 @@ pub table refusal_message(refusal: Refusal) -> Str {
 }
 
 // Whether the player knows the same about two games that aren't over.
-spec fn seem_the_same(a: Game, b: Game) -> Bool {
+pub spec fn seem_the_same(a: Game, b: Game) -> Bool {
   a.offer() is not none and a.offer() == b.offer() and a.your_view() == b.your_view()
 }
 
