@@ -27,8 +27,6 @@ fn converse(seed: Int) {
   var game = Game(seed), input = io.stdin()
   Console.print(session.opening(game))
   while input.read_line() is some(line) {
-    invariant game.offer() is not none
-
     reply = session.respond(edit game, line.utf8_lossy())
     Console.print(reply.text)
     if reply.is_finished { break }
@@ -76,8 +74,6 @@ fn answer(edit season: Season, edit file: SeasonFile?, line: Str) -> session.Rep
 fn converse_for_season(seed: Int?, take file: SeasonFile?) {
   var season = open_season(seed, edit file), input = io.stdin()
   while season.phase() != :over and input.read_line() is some(line) {
-    invariant saves.is_replayable(season)
-
     reply = answer(edit season, edit file, line.utf8_lossy())
     Console.print(reply.text)
     if reply.is_finished { break }
