@@ -1,4 +1,3 @@
-import arrays
 import ./scores { fall_where, pair, season_of, three }
 
 test "everyone is told what they earned, and why" {
@@ -32,12 +31,12 @@ test "before any fall has ended, nobody has anything" {
 }
 
 test "the closing scene names the winner, and says if the rings decided" {
-  (needles, verdict) = each(
-    ([0, 0, 7, 4, 0], "You win the season, with 12 points and 2 rings. She copies"),
-    ([0, 0, 7, 4, 2], "Needle wins the season, with 13 points and 1 ring. She puts"),
-    ([0, 0, 7, 5, 0], "You and Needle share the season, with 12 points and 2 rings each. She cop"),
-    ([0, 0, 7, 4, 1], "The best totals are equal, so the rings decide. You win the season, with"),
+  (fourth, fifth, verdict): (scoring.Points, scoring.Points, Str) = each(
+    (4, 0, "You win the season, with 12 points and 2 rings. She copies"),
+    (4, 2, "Needle wins the season, with 13 points and 1 ring. She puts"),
+    (5, 0, "You and Needle share the season, with 12 points and 2 rings each. She cop"),
+    (4, 1, "The best totals are equal, so the rings decide. You win the season, with"),
   )
-  scene = closing_scene(season_of([5, 5, 2, 0, 0], arrays.map(needles, n => scoring.Points(n))))
+  scene = closing_scene(season_of([5, 5, 2, 0, 0], [0, 0, 7, fourth, fifth]))
   expect scene.words().list().join(" ").contains("what it was given. {verdict}")
 }
