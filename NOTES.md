@@ -77,7 +77,8 @@
 - Resuming doesn't repeat the introduction. Between falls it shows the shells and places that the
   last fall ended with. A finished season shows its standings and closing scene, and exits with 0.
 - These say what's wrong, exit with 2 and leave the file untouched: a file that's unreadable, empty,
-  cut short, not a season or holds a refused move; a `--seed` that isn't the file's; `--keep` without
-  `--season`; and a save that fails, whose move's result isn't shown.
+  cut short, not a season or holds a refused move; a `--seed` that isn't the file's; `--keep`
+  without `--season`; and a save that fails, whose move's result isn't shown.
 - A save also fails if the file was changed meanwhile, so a second run on the same file can't take
   back the first one's moves. A file that was only removed is written again.
+- A file holds just the seed and my moves, so a change to the deal or the rivals alters its season.

@@ -3,9 +3,11 @@
 A quiet auction among sinking diatoms, played a line at a time in the terminal. Everyone's purse is
 secret, but glass is weight, and where a diatom floats gives it away.
 
-    stet build             # writes tmp/main
-    tmp/main               # a new fall
-    tmp/main --seed 7      # the same fall every time
+    stet build                      # writes tmp/main
+    tmp/main                        # a new fall
+    tmp/main --seed 7               # the same fall every time
+    tmp/main --season               # five falls, dealt fairly, which --seed also repeats
+    tmp/main --season --keep dive   # the same, kept in the file dive and resumed from it
 
 ## How to play
 You and four companions each start with 40 to 60 grains. At each of twelve depths an ornament is
@@ -24,8 +26,21 @@ just (1 to 5 grains), well (6 to 15) or far above or below you. Prices stay secr
 An ornament is a rim, spiral, star or fan, made of spines, pores, ribs or beads. The largest set
 that shares a shape or a stuff wins. Ties go to more ornaments, and then to more glass left.
 
+## Seasons
+A season is five falls. Purses come in five bands: 40 to 43, 44 to 47, 48 to 52, 53 to 56, and 57 to
+60. Each fall deals one purse from each band, and each diatom gets each band once.
+
+A chosen shell earns a ring, worth 5 points, even if it's shared. Everyone also earns 1 point for
+each companion who began that fall richer and ended with a strictly worse shell. The most points
+wins the season, then the most rings, and those still equal share it. Type `standings` at any prompt
+to see the finished falls, and `next` between falls to go on.
+
+With `--keep FILE`, each move is saved before its result is shown, so you can quit or kill the
+program at any time, and give the same command to resume. The file is JSON, with the seed and your
+moves. If it can't be resumed or saved, the program says why and exits with 2.
+
 ## What's proved
-These hold for every seed and whatever you type.
+These hold for every seed and whatever you type, in a single fall and in each fall of a season.
 
 - **The deal.** Everyone starts with 40 to 60 grains and no trick. Twelve ornaments are offered,
   none twice, and the one that you glimpse is the one that comes next.
@@ -41,7 +56,8 @@ These hold for every seed and whatever you type.
   the same winners, sightings and ornaments in sight, if its own purse, tricks and whim were alike.
   Your sealed bid plays no part, and whims don't change after the deal.
 - **You know no more.** Until the seabed, two games that look alike to you are told in the same
-  words.
+  words. In a season, that's proved of the replies during a fall, given the same earlier scores,
+  and not of the scene that opens a fall or resumes it.
 - **Habits.** Old Pillbox bids 18 or more just after taking oil, and 16 or less at any other time.
   When nobody weighs less than Needle, she bids nothing and clings to a speck if she can, and she
   bluffs at no other time. Ribbon never bluffs. Little Moon's only trick is a speck, which she takes
@@ -57,20 +73,33 @@ These hold for every seed and whatever you type.
   largest set, then its ornaments, then its glass.
 - **Your moves.** Words are read as a move exactly when they spell it. A move that the rules allow
   is played once, with that bid and that trick, and no other line changes the game. Only the word
-  `quit` or the seabed brings a last reply.
+  `quit` or the last seabed brings a last reply.
+- **A season's deal.** Everyone is dealt each band exactly once, and no two share a band in a fall.
+  A move changes no fall but its own. Only the word `next` begins another, and only between falls.
+- **Points.** Given a fall's purses and shells, everyone earns just what's said above, and a chosen
+  shell earns more than any other. Only finished falls are scored. Someone always wins the season,
+  and the winners are exactly those whom nobody beats on points, and then on rings.
+- **Keeping a season.** The text that a season is saved as reads back as exactly that season. A line
+  that changes a kept season gets no reply unless its save has succeeded. Without `--keep`, no file
+  is written.
 - **No crashes.** No index, sum or assumption in the program can fail. That leaves out running out
   of memory, and output that can't be written.
 
 ## What's only tested
 - That the prose and charts report the game truly, including the verdict. The proofs stop at the
   game's own record, before it's handed on to be told. What's printed is compared with a plain model
-  over 150 whole games.
-- Splitting a line into lower-case words, and `watch`, `shells` and `help`. That one wrong key never
-  quits.
+  over 150 whole games. So are the earnings, the standings and the closing scene, over 100 seasons,
+  which also checks that each fall's own purses and shells are the ones that are scored.
+- Splitting a line into lower-case words, and `watch`, `shells`, `standings` and `help`. That one
+  wrong key never quits.
 - The command itself: that it hands on each line, prints each reply and nothing more but the seed,
   repeats a seed's game and exits with the right code.
+- The file itself: that a kill, a power cut or a failing disk leaves a season that resumes with
+  every move that you saw, that a second run can't overwrite the first, and that a bad file is
+  refused and left alone. What's shown on resuming.
 - Chance: that whims are unrelated to your purse, and that the seeds draw the currents evenly
-  enough to give everyone in a dead heat the same chance.
+  enough to give everyone in a dead heat the same chance. That a season's arrangement of bands, and
+  each amount in its band, is drawn evenly.
 - How much a shell wants an ornament and what that is worth, what the rivals guess and expect, that
   they make their usual bid when no habit applies, and who is fooled by a trick.
 - That each flourish suits the number of diatoms, and that the opening's prices are true.
@@ -98,6 +127,16 @@ These are their wins on seeds 0 to 19,999, which weren't used for tuning. A shar
 | The same with a speck | 46.6 |
 
 Against the patient watcher, Old Pillbox wins 13.0, Needle 16.9, Ribbon 15.3 and Little Moon 16.2.
+
+These are their wins in the 4,000 seasons on seeds 0 to 3,999, again counting a shared win. They bid
+by the same rules, with no new search, and make no use of the bands or the standings.
+
+| Player | Seasons won in a hundred |
+|-|-:|
+| Always bidding 14, or all that's left | 30.7 |
+| Blind player | 48.2 |
+| Trusting watcher | 53.6 |
+| Patient watcher | 66.5 |
 
 The blind player's 120 weights and the patient watcher's each came from the same search, of 6.5
 million games. If the rivals change, search again, and put the rows in tools/balance/found.stet.
