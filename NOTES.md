@@ -1,10 +1,7 @@
 # Notes
 
 ## Open questions
-- A failed save should leave the file untouched, and it does, with one exception. If the disk fails
-  only at the last step, syncing the folder, the new file is in place already. The run exits with 2
-  and shows no result, but the season resumes after that move. Putting the old file back on a disk
-  that can't sync could lose the whole season, against rule 11, so it isn't tried. Is that right?
+None.
 
 ## Rules that must always hold
 1. Everyone sinks by their true weight plus any trick, and by nothing else.
@@ -28,6 +25,8 @@
 10. In every season, everyone is dealt each band exactly once, and no two share a band in a fall.
 11. Stopping and resuming changes nothing: no move whose result I saw is lost, repeated or taken
     back.
+12. I open with exactly the purse that I asked for.
+13. The options in the closing line, with the same moves, give the same game again.
 
 ## Other rules
 - Ornaments weigh nothing, so a winner rises by the price that was paid.
@@ -41,8 +40,9 @@
 - Shells that are equal in set, ornaments and glass are chosen together.
 - A trick typed without a bid is refused, and isn't taken as a pass.
 - Only the whole word `quit` quits, since `q` is next to `1` on the keyboard. It doesn't ask first.
-- Quitting, or the end of the input, exits with 0 and reveals nothing but the seed. A wrong option or
-  unreadable input exits with 2. After unreadable input or Ctrl-C, the seed isn't printed.
+- Quitting, or the end of the input, exits with 0 and reveals nothing but the closing line's
+  options. A wrong option or unreadable input exits with 2. After unreadable input or Ctrl-C, the
+  closing line isn't printed.
 - To a rival, an ornament is worth a third to three quarters of a grain more for each grain in its
   purse. Unless it would make a set of three or four, it's worth less while more are still to come.
   Anything is worth a grain, and the last ornament is worth the whole purse.
@@ -61,15 +61,27 @@
   with a winning bid. She pays to spoil another's set of three or four, and hides a big bid behind a
   speck when she can.
 
+### Choosing a purse
+- `--purse N` takes a whole number from 40 to 60. Any other N says so and exits with 2, before
+  anything is played or written.
+- In a single fall it changes only my purse. The others' purses, the ornaments, the whims and the
+  currents are the seed's usual ones.
+- In a season, N is my purse in the first fall, and counts as dealt. So that rule 10 holds, the fall
+  in which the seed gives me N's band trades all five purses with the first, and N replaces mine.
+  If that's the first fall already, only my purse changes. Ornaments, whims and currents never move.
+- The closing line ends with `--purse N` just if the game began with it, even if the seed deals N.
+
 ### Seasons
-- Every arrangement of the bands is equally likely, and so is every amount within a band. The seed
-  settles all five falls at the start, so my moves never change a later deal.
+- Every arrangement of the bands is equally likely, and so is every amount within a band. With
+  `--purse`, that holds of the arrangements that fit it, and of the other amounts. The seed settles
+  all five falls at the start, so my moves never change a later deal.
 - No glass, ornament or trick carries over. Rivals ignore earlier falls and the standings.
 - Without `--season`, a seed's fall is what it always was, and `next` and `standings` are slips.
 - The standings go by points and then rings. Those still equal are in the microscope's order.
 - `next` is refused during a fall, and a bid between falls. Neither refusal costs anything. There's
   no `next` after the fifth fall, since the season ends by itself.
-- A season's closing line gives `--season` and the seed, and is the same with or without `--keep`.
+- A season's closing line gives `--season`, the seed and any `--purse`, and is the same with or
+  without `--keep`.
 
 ### Keeping a season
 - The season is saved at its start, and each move or `next` before its result is shown. Nothing else
@@ -77,8 +89,15 @@
 - Resuming doesn't repeat the introduction. Between falls it shows the shells and places that the
   last fall ended with. A finished season shows its standings and closing scene, and exits with 0.
 - These say what's wrong, exit with 2 and leave the file untouched: a file that's unreadable, empty,
-  cut short, not a season or holds a refused move; a `--seed` that isn't the file's; `--keep`
-  without `--season`; and a save that fails, whose move's result isn't shown.
+  cut short, not a season or holds a refused move; a `--seed` that isn't the file's; a `--purse`
+  that isn't my purse in its first fall; `--keep` without `--season`; and a save that fails, whose
+  move's result isn't shown.
+- If only a save's last step fails, syncing the folder, the move stays saved and the old file isn't
+  put back, since on such a disk that could lose the whole season. The run still exits with 2 and
+  shows no result, and the season resumes after that move.
+- Resuming needs no `--purse`. A season that began without it also accepts the purse that I was
+  dealt first, and that changes neither the file nor the closing line.
 - A save also fails if the file was changed meanwhile, so a second run on the same file can't take
   back the first one's moves. A file that was only removed is written again.
-- A file holds just the seed and my moves, so a change to the deal or the rivals alters its season.
+- A file holds just the seed, any `--purse` and my moves, so a change to the deal or the rivals
+  alters its season.
