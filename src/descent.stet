@@ -11,6 +11,8 @@ import ./view { Offer, Sale, Sighting, View, depth_count }
 
 pub const fewest_opening_grains = 40
 
+pub type OpeningGrains = Int where fewest_opening_grains <= it <= most_grains
+
 // What waits at one depth, and the current that would settle a dead heat there.
 type Lot { ornament: Ornament, current: Current }
 
@@ -48,8 +50,10 @@ spec fn keeps_rules(turn: Turn, before: Each<Purse>) -> Bool {
   }
 }
 
-pub fn Descent.deal(edit rng: random.Rng) -> Descent {
-  purses = Each.by(_ => Grains(rng.between(fewest_opening_grains, most_grains)))
+// The player's purse is drawn even if one was chosen, so that every later draw is the usual one.
+pub fn Descent.deal(edit rng: random.Rng, chosen_purse: OpeningGrains? = none) -> Descent {
+  var purses = Each.by(_ => Grains(rng.between(fewest_opening_grains, most_grains)))
+  if chosen_purse is some(grains) { purses.you = grains }
   Descent.starting_with(purses, edit rng)
 }
 

@@ -152,3 +152,12 @@ test "everyone in a dead heat has the same chance, whoever and however many they
   winners = first_winners(Each.by(_ => Grains(50)), bids)
   for who in tied { expect has_share(winners, who, tied.size) }
 }
+
+test "a chosen purse changes no other purse, ornament or current" (
+  seed: Int,
+  grains: OpeningGrains,
+) {
+  var rng = random.new(seed), expected = dealt(seed)
+  expected.opening.you.grains = grains
+  expect Descent.deal(edit rng, grains) == expected
+}

@@ -1,6 +1,6 @@
 // A whole game, in which the player's move meets those of the four rivals.
 import random
-import ./descent { Descent, Ending, Turn }
+import ./descent { Descent, Ending, OpeningGrains, Turn }
 import ./diatoms { Diatom, Each }
 import ./purse { Grains, Move, Purse }
 import ./rivals { Whim }
@@ -39,10 +39,14 @@ spec fn needle_keeps_habit(move: Move, purses: Each<Purse>) -> Bool {
   }
 }
 
-// All chance is settled here, so the same seed and the same moves give the same game.
-pub fn Game.new(seed: Int) -> Game {
+// All chance is settled here, so the same seed, purse and moves give the same game.
+pub fn Game.new(seed: Int, chosen_purse: OpeningGrains? = none) -> Game {
+  claim if chosen_purse is some(grains) {
+    result.opening_grains().you == grains and result.your_view().purse.grains == grains
+  }
+
   var rng = random.new(seed)
-  with_whims(Descent.deal(edit rng), edit rng)
+  with_whims(Descent.deal(edit rng, chosen_purse), edit rng)
 }
 
 // A fall of a season, whose purses were dealt along with those of the other falls.

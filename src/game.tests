@@ -80,3 +80,12 @@ test "a single fall's purses don't come from the bands" {
   opening = play_out(77, (_, _) => Move {}).opening
   expect Diatom.all.map(who => Int(opening.of(who).grains)) == [49, 44, 52, 60, 50]
 }
+
+test "a chosen purse is mine, and changes no whim" (seed: Int, grains: OpeningGrains) {
+  game = Game(seed, grains)
+  expect game.your_view().purse.grains == grains and game.whims == Game(seed).whims
+}
+
+test "choosing the purse that the seed deals changes nothing" (seed: Int) {
+  expect Game(seed, Game(seed).your_view().purse.grains) == Game(seed)
+}
