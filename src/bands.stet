@@ -1,5 +1,6 @@
 // Deals a season's purses, so that everyone is poor once and rich once.
 import random
+import ./descent { OpeningGrains }
 import ./diatoms { Diatom, Each }
 import ./purse { Grains }
 
@@ -15,6 +16,8 @@ pub table Band | least: Grains | most: Grains {
   rich         | 53            | 56
   richest      | 57            | 60
 }
+
+fn Band.holds(self, grains: Grains) -> Bool { @least <= grains <= @most }
 
 type Place = Int where 0 <= it < 5
 type Square = [[Place; 5]; 5]
@@ -118,6 +121,22 @@ pub fn deal(edit rng: random.Rng) -> List<Each<Grains>> {
     falls.push(Each.by(who => Grains(rng.between(bands.of(who).least, bands.of(who).most))))
   }
 
+  falls
+}
+
+// Gives the player these grains in the first fall. Changing just that purse could deal a band
+// twice, so the fall in which the player has this band trades all of its purses with the first.
+pub fn with_first_purse(
+  take falls: List<Each<Grains>>,
+  grains: OpeningGrains,
+) -> List<Each<Grains>> {
+  proved require is_fair(falls)
+  claim is_fair(result) and result[0].you == grains
+
+  band = Band.all.first_where(band => band.holds(grains)) else panic("every purse is in a band")
+  at = falls.find_where(purses => band.holds(purses.you)) else panic("everyone gets every band")
+  falls.swap(0, at)
+  falls[0].you = grains
   falls
 }
 

@@ -8,18 +8,22 @@ fn band_of(grains: Int) -> Int {
   [44, 48, 53, 57].count(least => grains >= least)
 }
 
-// The bands that a seed deals, with a row for each fall.
-fn square_of(seed: Int) -> List<List<Int>> {
-  dealt(seed).map(purses => Diatom.all.map(who => band_of(purses.of(who))))
+// The bands of a deal, with a row for each fall.
+fn square_of(falls: [Each<Grains>]) -> List<List<Int>> {
+  falls.map(purses => Diatom.all.map(who => band_of(purses.of(who))))
 }
 
-test "everyone is dealt each band once, and no two share a band in a fall" (seed: Int) {
-  square = square_of(seed)
+fn expect_fair(falls: [Each<Grains>]) {
+  square = square_of(falls)
   expect square.size == 5
   for at in 0..5 {
     expect square[at].sorted() == [0, 1, 2, 3, 4]
     expect square.map(row => row[at]).sorted() == [0, 1, 2, 3, 4]
   }
+}
+
+test "everyone is dealt each band once, and no two share a band in a fall" (seed: Int) {
+  expect_fair(dealt(seed))
 }
 
 // With its first row and then its first column put in order, a square is one of 56. Each of those
@@ -30,7 +34,7 @@ fn reduced(square: [List<Int>]) -> List<List<Int>> {
 }
 
 test "the arrangement is drawn evenly from all that are possible" {
-  squares = List.filled_by(28_000, seed => square_of(seed))
+  squares = List.filled_by(28_000, seed => square_of(dealt(seed)))
   var kinds = Map<List<List<Int>>, Int>()
   for square in squares { kinds.increment(reduced(square)) }
   expect kinds.size == 56 and kinds.all((_, count) => 410 <= count <= 590)
@@ -52,4 +56,36 @@ test "each amount is drawn evenly within its band, and says nothing of the next 
   })
 
   expect pairs.size == 4 * 16 + 25
+}
+
+test "whatever first purse I choose, I have it and the deal is still fair" (seed: Int) {
+  for grains in 40..=60 {
+    falls = with_first_purse(dealt(seed), grains)
+    expect falls[0].you == grains
+    expect_fair(falls)
+  }
+}
+
+test "a first purse in my usual band changes no other purse" (seed: Int) {
+  usual = dealt(seed)
+  for grains in 40..=60 {
+    if band_of(grains) != band_of(usual[0].you) { continue }
+    expect with_first_purse(usual, grains) == [Each { ..usual[0], you: grains }] + usual[1..]
+  }
+}
+
+test "a first purse in another band makes that band's fall trade purses with the first" {
+  usual = dealt(7)
+  expect usual.map(purses => Int(purses.you)) == [58, 51, 53, 44, 41]
+  expect with_first_purse(usual, 47)
+    == [Each { ..usual[3], you: 47 }, usual[1], usual[2], usual[0], usual[4]]
+}
+
+test "with a first purse, the arrangement is drawn evenly from all that fit it" {
+  grains: OpeningGrains = each(40, 50, 60)
+  squares = List.filled_by(14_000, seed => square_of(with_first_purse(dealt(seed), grains)))
+
+  // A fifth of the squares fit. This many even draws from those 32,256 meet about 11,358 different
+  // ones, give or take 39.
+  expect 11_200 <= Set.of(squares).size <= 11_515
 }

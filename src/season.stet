@@ -2,7 +2,7 @@
 import json { Json }
 import random
 import ./bands { Fall, fall_count }
-import ./descent { Ending }
+import ./descent { Ending, OpeningGrains }
 import ./diatoms { Each }
 import ./game { Game }
 import ./purse { Move }
@@ -21,11 +21,15 @@ pub data OutOfTurn {}
 // Each fall is a Game of its own, which can't see the others or the standings.
 pub type Season {
   pub readonly seed: Int,
+  pub readonly chosen_purse: OpeningGrains?,
   pub readonly steps: List<Step> = [],
   pub readonly current: Fall = 0,
   falls: List<Game>,
 }
   claim @falls.size == fall_count and bands.is_fair(@falls.map(fall => fall.opening_grains()))
+
+  // The player opens with exactly the purse that was asked for.
+  claim if @chosen_purse is some(grains) { @falls[0].opening_grains().you == grains }
 
   // The falls are played in order, and each to its end.
   claim every at, fall in @falls {
@@ -33,12 +37,13 @@ pub type Season {
   }
 
 // All chance is settled here, so no move can change a later fall.
-pub fn Season.new(seed: Int) -> Season {
-  claim result.seed == seed and result.steps.is_empty()
+pub fn Season.new(seed: Int, chosen_purse: OpeningGrains? = none) -> Season {
+  claim result.seed == seed and result.chosen_purse == chosen_purse and result.steps.is_empty()
   claim result.current == 0 and result.game().is_untouched()
 
   var rng = random.new(seed), falls = List<Game>()
-  dealt = bands.deal(edit rng)
+  var dealt = bands.deal(edit rng)
+  if chosen_purse is some(grains) { dealt = bands.with_first_purse(dealt, grains) }
   for at, purses in dealt {
     invariant falls.size == at and every done in 0..at {
       falls[done].opening_grains() == dealt[done] and falls[done].is_untouched()
@@ -47,7 +52,7 @@ pub fn Season.new(seed: Int) -> Season {
     falls.push(Game.starting_with(purses, edit rng))
   }
 
-  Season { seed, falls }
+  Season { seed, chosen_purse, falls }
 }
 
 // The fall that's being played, or else the one that has just ended.
@@ -68,12 +73,15 @@ pub spec fn Season.allows(self, step: Step) -> Bool {
 // Whether this is `before` after exactly this step. No other fall is touched, so a later one is
 // still as it was dealt.
 pub spec fn Season.follows(self, before: Season, step: Step) -> Bool {
-  @seed == before.seed and @steps == before.steps + [step] and match step {
-    :move(move) => @current == before.current
-      and @game().follows(before.game(), move)
-      and every at in 0..fall_count { at == @current or @falls[at] == before.falls[at] }
-    :next => @current == before.current + 1 and @falls == before.falls
-  }
+  @seed == before.seed
+    and @chosen_purse == before.chosen_purse
+    and @steps == before.steps + [step]
+    and match step {
+      :move(move) => @current == before.current
+        and @game().follows(before.game(), move)
+        and every at in 0..fall_count { at == @current or @falls[at] == before.falls[at] }
+      :next => @current == before.current + 1 and @falls == before.falls
+    }
 }
 
 // Fails with OutOfTurn, or with a Refusal of the move.

@@ -9,8 +9,8 @@ fn Season.finish_fall(edit self, bid: Int) -> Ending {
   @game().ending() else panic("the fall is over")
 }
 
-fn endings(seed: Int, bid: Int) -> List<Ending> {
-  var season = Season(seed)
+fn endings(seed: Int, bid: Int, chosen_purse: OpeningGrains? = none) -> List<Ending> {
+  var season = Season(seed, chosen_purse)
   List.filled_by(5, at => {
     if at > 0 { season.play(:next) }
     season.finish_fall(bid)
@@ -66,4 +66,24 @@ test "a step out of turn is refused, and changes nothing" {
   }
 
   expect season.play(:next) fails OutOfTurn {}
+}
+
+test "a chosen purse opens the first fall, and moves no ornament" (
+  seed: Int,
+  grains: OpeningGrains,
+) {
+  (usual, chosen) = (endings(seed, 0), endings(seed, 14, grains))
+  expect chosen[0].opening.you.grains == grains
+  for at in 0..5 {
+    expect chosen[at].turns.map(turn => turn.ornament) == usual[at].turns.map(turn => turn.ornament)
+  }
+}
+
+test "a fall whose purses stay has its usual whims and currents" (
+  seed: Int,
+  grains: OpeningGrains,
+) {
+  (usual, chosen) = (Season(seed), Season(seed, grains))
+  expect [1, 2, 3, 4].count(at => chosen.falls[at] == usual.falls[at]) >= 3
+  expect Season(seed, usual.game().your_view().purse.grains).falls == usual.falls
 }
