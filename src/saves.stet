@@ -1,9 +1,10 @@
-// A season is saved as its seed and its steps, and restored by playing them again. So a file can't
-// hold a position that the rules wouldn't reach.
+// A season is saved as its seed, any chosen purse and its steps, and restored by playing them
+// again. So a file can't hold a position that the rules wouldn't reach.
 import json { Json }
+import ./descent { OpeningGrains }
 import ./season { Season, Step }
 
-data Saved { seed: Int, steps: List<Step> }
+data Saved { seed: Int, purse: OpeningGrains? = none, steps: List<Step> }
 
 Saved is Json { is_saved = true }
 
@@ -15,15 +16,20 @@ pub table Flaw | message: LogLine {
 
 // The text ends with its closing brace, so no shorter part of it is a season.
 pub fn encode(season: Season) -> Text {
-  claim json.spells(result, Saved { seed: season.seed, steps: season.steps })
+  claim json.spells(result, Saved {
+    seed: season.seed,
+    purse: season.chosen_purse,
+    steps: season.steps,
+  })
 
-  json.encode(Saved { seed: season.seed, steps: season.steps })
+  json.encode(Saved { seed: season.seed, purse: season.chosen_purse, steps: season.steps })
 }
 
 // Fails with a Flaw.
 pub fn restore(contents: [u8]) -> Season {
   claim every saved: Saved {
-    if json.spells(contents, saved) and replayed(saved.seed, saved.steps) is some(season) {
+    if json.spells(contents, saved)
+        and replayed(saved.seed, saved.purse, saved.steps) is some(season) {
       succeeds and result == season
     }
   }
@@ -34,13 +40,13 @@ pub fn restore(contents: [u8]) -> Season {
     fail if contents.is_empty() { Flaw.empty } else { Flaw.not_a_season }
   }
 
-  var season = Season(saved.seed)
+  var season = Season(saved.seed, saved.purse)
   for at, step in saved.steps {
-    invariant season.seed == saved.seed and season.steps == saved.steps[..at]
-    invariant is_replayable(season)
+    invariant season.seed == saved.seed and season.chosen_purse == saved.purse
+    invariant season.steps == saved.steps[..at] and is_replayable(season)
 
     season.play(step) catch _ {
-      proof refusal_is_final(saved.seed, saved.steps, at + 1)
+      proof refusal_is_final(saved.seed, saved.purse, saved.steps, at + 1)
       fail Flaw.refused_step
     }
   }
@@ -49,28 +55,32 @@ pub fn restore(contents: [u8]) -> Season {
 }
 
 // Claims replay a season through these two. A proof takes a call that doesn't return for none.
-fn started(seed: Int) -> Season? { Season(seed) }
+fn started(seed: Int, purse: OpeningGrains?) -> Season? { Season(seed, purse) }
 
 fn after(take season: Season, step: Step) -> Season? {
   season.play(step) catch _ { return none }
   season
 }
 
-spec fn replayed(seed: Int, steps: [Step]) -> Season? {
-  last = steps.last() else return started(seed)
-  after(try replayed(seed, steps[..steps.size - 1]), last)
+spec fn replayed(seed: Int, purse: OpeningGrains?, steps: [Step]) -> Season? {
+  last = steps.last() else return started(seed, purse)
+  after(try replayed(seed, purse, steps[..steps.size - 1]), last)
 }
 
-// Whether the season is just what its seed and its steps make it, with nothing else to remember.
-pub spec fn is_replayable(season: Season) -> Bool { replayed(season.seed, season.steps) == season }
+// Whether the season is just what its seed, purse and steps make it, with nothing else to remember.
+pub spec fn is_replayable(season: Season) -> Bool {
+  replayed(season.seed, season.chosen_purse, season.steps) == season
+}
 
 // Once a step is refused, no later one makes a season of the steps again.
-proof fn refusal_is_final(seed: Int, steps: [Step], count: Int) {
+proof fn refusal_is_final(seed: Int, purse: OpeningGrains?, steps: [Step], count: Int) {
   require 0 <= count <= steps.size
 
-  claim if replayed(seed, steps[..count]) is none { replayed(seed, steps) is none }
+  claim if replayed(seed, purse, steps[..count]) is none { replayed(seed, purse, steps) is none }
 
-  if count < steps.size { refusal_is_final(seed, steps[..steps.size - 1], count) }
+  if count < steps.size {
+    refusal_is_final(seed, purse, steps[..steps.size - 1], count)
+  }
 }
 
 // Nothing calls this. It's a function so that it can say that restoring never fails.

@@ -3,8 +3,8 @@ import ./purse { Move }
 import ./scoring
 
 // The season at its start and after each step, with each wish played if the rules allow it.
-fn stages(seed: Int, wishes: [Move; 12]) -> List<Season> {
-  var season = Season(seed), all: List<Season> = [Season(seed)]
+fn stages(seed: Int, wishes: [Move; 12], purse: OpeningGrains? = none) -> List<Season> {
+  var season = Season(seed, purse), all: List<Season> = [Season(seed, purse)]
   while season.phase() != :over {
     wish = wishes[season.steps.size % 12]
     step: Step = if season.phase() == :waiting { :next } else { :move(wish) }
@@ -15,8 +15,12 @@ fn stages(seed: Int, wishes: [Move; 12]) -> List<Season> {
   all
 }
 
-test "a season is restored just as it was, wherever it stopped" (seed: Int, wishes: [Move; 12]) {
-  season = stages(seed, wishes)[seed.floor_mod(65)]
+test "a season is restored just as it was, wherever it stopped" (
+  seed: Int,
+  purse: OpeningGrains?,
+  wishes: [Move; 12],
+) {
+  season = stages(seed, wishes, purse)[seed.floor_mod(65)]
   expect restore(encode(season)) == season
 }
 
@@ -43,6 +47,9 @@ test "a file that isn't a season is refused" {
     `{"seed":7}`,
     `{"steps":[]}`,
     `{"seed":7,"steps":[],"eggs":6}`,
+    `{"seed":7,"purse":39,"steps":[]}`,
+    `{"seed":7,"purse":61,"steps":[]}`,
+    `{"seed":7,"purse":44.5,"steps":[]}`,
     `{"seed":7,"steps":[{"move":{"bet":3}}]}`,
     `{"seed":7,"steps":[{"move":{"bid":-3}}]}`,
     `{"seed":7,"steps":[{"move":{"bid":3,"trick":"cork"}}]}`,
@@ -71,4 +78,14 @@ test "a file that was saved earlier still means the same season" {
   expect season.phase() == :over
   expect season.scores().map(scores => Int(scores.you.purse)) == [58, 51, 53, 44, 41]
   expect Diatom.all.map(who => scoring.standing(season.scores(), who).points) == [0, 20, 14, 1, 4]
+}
+
+test "a file has a purse only if one was chosen" {
+  expect encode(Season(7)) == `{"seed":7,"steps":[]}`
+  expect encode(Season(7, 58)) == `{"seed":7,"purse":58,"steps":[]}`
+}
+
+test "a file's moves are judged by its chosen purse" {
+  expect restore(`{"seed":7,"purse":60,"steps":[{"move":{"bid":60}}]}`).steps.size == 1
+  expect restore(`{"seed":7,"purse":40,"steps":[{"move":{"bid":41}}]}`) fails :refused_step
 }
