@@ -3,6 +3,7 @@ must not panic
 
 import cli
 import io
+import ./descent { OpeningGrains }
 import ./game { Game }
 import ./keeping { SeasonFile, Trouble }
 import ./saves { Flaw }
@@ -12,19 +13,33 @@ import ./session
 
 // A quiet auction among sinking diatoms. Type help during the game for its rules.
 data Options {
-  seed: Int?,       // play the fall or the season with this number again
-  season: Bool,     // play five falls, dealt fairly
-  keep: cli.File?,  // save the season in this file, or resume the one that's there
+  seed: Int?,             // play the fall or the season with this number again
+  purse: OpeningGrains?,  // open with this many grains, from 40 to 60
+  season: Bool,           // play five falls, dealt fairly
+  keep: cli.File?,        // save the season in this file, or resume the one that's there
 } where season or keep is none, "--keep needs --season"
 
-Options is cli.Cli { seed as "--seed NUMBER", keep as "--keep FILE" }
+Options is cli.Cli {
+  seed as "--seed NUMBER", purse as "--purse N", keep as "--keep FILE"
+}
+
+// Whatever is wrong with a purse, says which ones are allowed.
+fn explained(take error: cli.Error) -> cli.Error {
+  if error.name != "--purse" { return error }
+  cli.invalid("glass", "--purse has to be a whole number from 40 to 60")
+}
 
 // A fresh seed is kept short enough to type.
 const fresh_seeds = 1_000_000
 
+// The options that give the same deal again.
+fn deal_options(seed: Int, purse: OpeningGrains?) -> Text {
+  if purse is some(grains) { "--seed {seed} --purse {grains}" } else { "--seed {seed}" }
+}
+
 // Plays until the game ends, the player quits or the input runs out.
-fn converse(seed: Int) {
-  var game = Game(seed), input = io.stdin()
+fn converse(seed: Int, purse: OpeningGrains?) {
+  var game = Game(seed, purse), input = io.stdin()
   Console.print(session.opening(game))
   while input.read_line() is some(line) {
     reply = session.respond(edit game, line.utf8_lossy())
@@ -32,22 +47,27 @@ fn converse(seed: Int) {
     if reply.is_finished { break }
   }
 
-  Console.print("\nTo fall this way again, use --seed {seed}")
+  Console.print("\nTo fall this way again, use {deal_options(seed, purse)}")
 }
 
 data WrongSeed {}
+data WrongPurse {}
 
 // Resumes the file's season, or else starts a new one.
-fn open_season(seed: Int?, edit file: SeasonFile?) -> Season {
+fn open_season(seed: Int?, purse: OpeningGrains?, edit file: SeasonFile?) -> Season {
   claim if succeeds { saves.is_replayable(result) }
+
+  // New or resumed, the season opened with exactly the purse that was asked for.
+  claim if succeeds and purse is some(grains) { result.first_purse() == grains }
 
   if edit file is some(kept) and kept.load() is some(season) {
     if seed is not none and seed != season.seed { fail WrongSeed {} }
+    if purse is some(grains) and grains != season.first_purse() { fail WrongPurse {} }
     Console.print(season_session.resumption(season))
     return season
   }
 
-  season = Season(seed else Random.below(fresh_seeds))
+  season = Season(seed else Random.below(fresh_seeds), purse)
   if edit file is some(kept) { kept.save(season) }
   Console.print(season_session.opening(season))
   season
@@ -71,15 +91,16 @@ fn answer(edit season: Season, edit file: SeasonFile?, line: Str) -> session.Rep
 }
 
 // Plays until the season ends, the player quits or the input runs out.
-fn converse_for_season(seed: Int?, take file: SeasonFile?) {
-  var season = open_season(seed, edit file), input = io.stdin()
+fn converse_for_season(seed: Int?, purse: OpeningGrains?, take file: SeasonFile?) {
+  var season = open_season(seed, purse, edit file), input = io.stdin()
   while season.phase() != :over and input.read_line() is some(line) {
     reply = answer(edit season, edit file, line.utf8_lossy())
     Console.print(reply.text)
     if reply.is_finished { break }
   }
 
-  Console.print("\nTo play this season again, use --season --seed {season.seed}")
+  again = deal_options(season.seed, season.chosen_purse)
+  Console.print("\nTo play this season again, use --season {again}")
 }
 
 fn play(options: Options) {
@@ -87,17 +108,25 @@ fn play(options: Options) {
   claim if options.keep is none { SeasonFile.save never called }
   claim never uses files except [files.read, SeasonFile.save]
 
-  if not options.season { return converse(options.seed else Random.below(fresh_seeds)) }
-  converse_for_season(options.seed, options.keep.map(file => SeasonFile(file.path())))
+  if not options.season {
+    return converse(options.seed else Random.below(fresh_seeds), options.purse)
+  }
+
+  converse_for_season(
+    options.seed,
+    options.purse,
+    options.keep.map(file => SeasonFile(file.path())),
+  )
 }
 
 fn main() -> u8 {
-  options = cli.read<Options>("glass") catch e { return cli.report(e) }
+  options = cli.read<Options>("glass") catch e { return cli.report(explained(e)) }
   play(options) catch e {
     return io.report(2, match e {
       io.Error(input) => "glass: {input}"
       Flaw(flaw) => "glass: can't resume: {flaw.message}"
       WrongSeed(_) => "glass: can't resume: --seed differs from the file's seed"
+      WrongPurse(_) => "glass: can't resume: --purse differs from your first purse in the file"
       Trouble(:unreadable(why)) => "glass: can't resume: {why}"
       Trouble(:unsaved(why)) => "glass: can't save: {why}"
       Trouble(:changed_meanwhile) => "glass: can't save: something else has changed the file"

@@ -136,14 +136,27 @@ fn lines_starting(text: Str, start: Str) -> List<Text> {
   text.lines().filter(line => line.starts_with(start)).map(line => Text(line))
 }
 
-// The band of each purse in each seabed chart.
+// The purses in each seabed chart.
+fn purses_told(text: Str) -> List<List<Int>> {
+  lines_starting(text, "purse  ").map(line => line.words().filter_map(word => word.to_int()))
+}
+
+// The band of each of those purses.
 fn bands_told(text: Str) -> List<List<Int>> {
-  lines_starting(text, "purse  ").map(line => {
-    line.words().filter_map(word => word.to_int()).map(grains => {
+  purses_told(text).map(purses => {
+    purses.map(grains => {
       expect 40 <= grains <= 60
       [44, 48, 53, 57].count(least => grains >= least)
     })
   })
+}
+
+fn expect_fair(square: [List<Int>]) {
+  expect square.size == 5
+  for at in 0..5 {
+    expect square[at].sorted() == [0, 1, 2, 3, 4]
+    expect square.map(row => row[at]).sorted() == [0, 1, 2, 3, 4]
+  }
 }
 
 fn ornaments_told(text: Str) -> List<Text> {
@@ -154,13 +167,7 @@ test "a season of passes is dealt fairly, earns nothing and ends by itself" with
   with_tool(() => {
     run = run_command("--season --seed 7", input: season_lines("pass\n".repeat(12)) + "unread\n")
     expect run.exit_code == 0 and run.stderr == "" and run.stdout.count("Your bid?") == 60
-    square = bands_told(run.stdout)
-    expect square.size == 5
-    for at in 0..5 {
-      expect square[at].sorted() == [0, 1, 2, 3, 4]
-      expect square.map(row => row[at]).sorted() == [0, 1, 2, 3, 4]
-    }
-
+    expect_fair(bands_told(run.stdout))
     expect run.stdout.count("You earn 0 points") == 5
     expect lines_starting(run.stdout, "You   ")[4].ends_with("0      0")
     expect run.stdout.ends_with("snow again.\n\nTo play this season again, use --season --seed 7\n")
@@ -202,13 +209,18 @@ test "the seed that's printed gives the same season again, even after quitting" 
 // Up to the oil that's taken at the third depth of the second fall.
 const until_oil = "pass\n".repeat(12) + "next\n14\npass\npass oil\n"
 
-const closing_line = "\nTo play this season again, use --season --seed 7\n"
-
-// What's printed for these lines, without the closing line.
-fn replies(arguments: Str, lines: Str) -> Text {
+// What's printed for these lines, without the closing line, which has to give these options.
+fn told_before(options: Str, arguments: Str, lines: Str) -> Text {
   run = run_command(arguments, input: lines)
-  expect run.exit_code == 0 and run.stderr == "" and run.stdout.ends_with(closing_line)
-  Text(run.stdout.trim_suffix(closing_line))
+  expect run.exit_code == 0 and run.stderr == ""
+  again = if options.starts_with("--season") { "play this season" } else { "fall this way" }
+  closing = "\nTo {again} again, use {options}\n"
+  expect run.stdout.ends_with(closing)
+  Text(run.stdout.trim_suffix(closing))
+}
+
+fn replies(arguments: Str, lines: Str) -> Text {
+  told_before("--season --seed 7", arguments, lines)
 }
 
 // Types the lines, and waits for the text to be shown.
@@ -379,5 +391,130 @@ test "a file that's removed during a season is written again" with scenarios {
     remove_file("dive")
     type_until(process, "pass\n", "(3 of 12)")
     expect kept_steps().size == 2
+  })
+}
+
+// What's printed before the closing line, which has to repeat these options.
+fn told_with(options: Str, lines: Str) -> Text { told_before(options, options, lines) }
+
+test "with a purse of 40, I can bid 40 and no more, among the usual companions" with scenarios {
+  with_tool(() => {
+    told = told_with("--seed 77 --purse 40", "41\n40\n" + "pass\n".repeat(11))
+    opening = told.cut_text("Your bid?").0
+    expect opening.contains("You have 40 grains.")
+    expect lines_starting(opening, "Old Pillbox ")[0].contains("just below you")
+    expect lines_starting(opening, "Needle and Little Moon ")[0].contains("well below you")
+    expect lines_starting(opening, "Ribbon ")[0].contains("far below")
+    expect told.count("You don't have that much glass.") == 1
+    expect told.contains("The rim of ribs is yours, for 40 grains")
+    expect purses_told(told) == [[40, 44, 52, 60, 50]]
+  })
+}
+
+test "with a purse of 60, I float lower and meet the usual ornaments" with scenarios {
+  with_tool(() => {
+    told = told_with("--seed 77 --purse 60", "pass\n".repeat(12))
+    opening = told.cut_text("Your bid?").0
+    expect lines_starting(opening, "Old Pillbox ")[0].contains("far above")
+    expect lines_starting(opening, "Needle and Little Moon ")[0].contains("well above you")
+    expect lines_starting(opening, "Ribbon ")[0].contains("level with you")
+    expect ornaments_told(told).size == 12
+    expect ornaments_told(told) == ornaments_told(told_with("--seed 77", "pass\n".repeat(12)))
+  })
+}
+
+test "the purse that the seed deals changes only the closing line" with scenarios {
+  (usual, grains) = each(("--seed 77", 49), ("--season --seed 7", 58))
+  lines = season_lines("14 oil\nwatch\n9\nshells\nhelp\n" + "pass\n".repeat(10))
+  with_tool(() => {
+    expect told_with("{usual} --purse {grains}", lines) == told_with(usual, lines)
+  })
+}
+
+test "without a seed, the closing line's options give the same game again" with scenarios {
+  arguments = each("--purse 45", "--purse 45 --season")
+  lines = each(season_lines("14 oil\n9\n" + "pass\n".repeat(10)), "14\nquit\n")
+  with_tool(() => {
+    first = run_command(arguments, input: lines)
+    expect first.stdout.cut_text("Your bid?").0.ends_with("You have 45 grains. ")
+    options = first.stdout.cut_text(" again, use ").1 else panic("there's a closing line")
+    expect options.ends_with(" --purse 45\n")
+    expect run_command(options.trim(), input: lines) == first
+  })
+}
+
+test "any other purse is told what's allowed, and nothing is played or written" with scenarios {
+  purse = each("39", "61", "44.5", "forty", "0", "-45", "-x", "99999999999999999999", "")
+  others = each("", "--season --keep dive")
+  with_tool(() => {
+    expect_refusal("{others} --purse {purse}", "--purse has to be a whole number from 40 to 60")
+    expect read_file("dive") is none
+  })
+}
+
+test "the help lists --purse" with scenarios {
+  with_tool(() => { expect run_command("--help").stdout.contains("--purse N") })
+}
+
+test "a season's chart and standings treat a chosen purse as dealt" with scenarios {
+  with_tool(() => {
+    told = told_with("--season --seed 7 --purse 60", season_lines("pass\n".repeat(12)))
+    expect purses_told(told)[0] == [60, 54, 48, 40, 44]
+    expect lines_starting(told, "You   ")[4].words().list().join(" ")
+      == "You 60 +0 51 +0 53 +0 44 +0 41 +0 0 0"
+  })
+}
+
+test "with any purse, a season is dealt fairly and has its usual ornaments" with scenarios {
+  lines = season_lines("pass\n".repeat(12))
+  with_tool(() => {
+    usual = ornaments_told(told_with("--season --seed 7", lines))
+    for grains in 40..=60 {
+      told = told_with("--season --seed 7 --purse {grains}", lines)
+      expect purses_told(told)[0][0] == grains and ornaments_told(told) == usual
+      expect_fair(bands_told(told))
+    }
+  })
+}
+
+test "a kept season remembers its chosen purse, and takes no other" with scenarios {
+  options = "--season --seed 7 --purse 60"
+  with_tool(() => {
+    _ = told_before(options, "{options} --keep dive", "pass\nquit\n")
+    resumed = told_before(options, "--season --keep dive", "")
+    expect resumed.contains("(2 of 12)") and resumed.contains("You have 60 grains.")
+    expect told_before(options, "--season --purse 60 --keep dive", "") == resumed
+    expect_refusal("--season --purse 59 --keep dive", "--purse differs")
+
+    // The seed's own purse was never this season's.
+    expect_refusal("--season --purse 58 --keep dive", "--purse differs")
+  })
+}
+
+test "a season with a purse from another band resumes as if it hadn't stopped" with scenarios {
+  options = "--season --seed 7 --purse 41"
+  (before, rest) = ("30\n" + "pass\n".repeat(11) + "next\n", "9\npass\n".repeat(6) + "next\n")
+  with_tool(() => {
+    begun = told_before(options, "{options} --keep dive", before)
+    greeting = told_before(options, "--season --purse 41 --keep dive", "")
+
+    // It's the first fall's purse that counts, and not this fall's.
+    expect greeting.contains("You have 51 grains.")
+    expect_refusal("--season --purse 51 --keep dive", "--purse differs")
+
+    resumed = told_before(options, "--season --keep dive", rest.repeat(4)).trim_prefix(greeting)
+    expect resumed.contains("~ The last page ~")
+    expect begun + resumed == told_with(options, before + rest.repeat(4))
+  })
+}
+
+test "a season that was kept before --purse resumes, and takes just its dealt one" with scenarios {
+  arguments = each("--season --keep dive", "--season --purse 58 --keep dive")
+  with_tool(() => {
+    write_file("dive", `{"seed":7,"steps":[{"move":{"bid":0}}]}`)
+    expect_refusal("--season --purse 60 --keep dive", "--purse differs")
+    greeting = replies(arguments, "pass\n").cut_text("Your bid?").0
+    expect greeting.contains("(2 of 12)") and greeting.contains("You have 58 grains.")
+    expect read_file("dive") == `{"seed":7,"steps":[{"move":{"bid":0}},{"move":{"bid":0}}]}`
   })
 }

@@ -58,6 +58,13 @@ pub fn Season.new(seed: Int, chosen_purse: OpeningGrains? = none) -> Season {
 // The fall that's being played, or else the one that has just ended.
 pub fn Season.game(self) -> read Game { @falls[@current] }
 
+// What the player opened the first fall with, whether it was chosen or dealt.
+pub fn Season.first_purse(self) -> Int {
+  claim result == @falls[0].opening_grains().you
+
+  @falls[0].your_view().opening.own_weight
+}
+
 pub fn Season.phase(self) -> Phase {
   if @game().offer() is not none { return :falling }
   if @current < fall_count - 1 { :waiting } else { :over }
