@@ -14,7 +14,7 @@ import ./session
 // A quiet auction among sinking diatoms. Type help during the game for its rules.
 data Options {
   seed: Int?,             // play the fall or the season with this number again
-  purse: OpeningGrains?,  // open with this many grains, from 40 to 60
+  purse: OpeningGrains?,  // open with this many grains
   season: Bool,           // play five falls, dealt fairly
   keep: cli.File?,        // save the season in this file, or resume the one that's there
 } where season or keep is none, "--keep needs --season"

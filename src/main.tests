@@ -452,8 +452,11 @@ test "any other purse is told what's allowed, and nothing is played or written" 
   })
 }
 
-test "the help lists --purse" with scenarios {
-  with_tool(() => { expect run_command("--help").stdout.contains("--purse N") })
+test "the help lists --purse, and what's allowed" with scenarios {
+  with_tool(() => {
+    expect run_command("--help").stdout
+      .contains("--purse N      open with this many grains (40 to 60)\n")
+  })
 }
 
 test "a season's chart and standings treat a chosen purse as dealt" with scenarios {
