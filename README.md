@@ -6,6 +6,7 @@ secret, but glass is weight, and where a diatom floats gives it away.
     stet build                      # writes tmp/main
     tmp/main                        # a new fall
     tmp/main --seed 7               # the same fall every time
+    tmp/main --seed 7 --purse 40    # that fall again, but you open with 40 grains
     tmp/main --season               # five falls, dealt fairly, which --seed also repeats
     tmp/main --season --keep dive   # the same, kept in the file dive and resumed from it
 
@@ -36,14 +37,26 @@ wins the season, then the most rings, and those still equal share it. Type `stan
 to see the finished falls, and `next` between falls to go on.
 
 With `--keep FILE`, each move is saved before its result is shown, so you can quit or kill the
-program at any time, and give the same command to resume. The file is JSON, with the seed and your
-moves. If it can't be resumed or saved, the program says why and exits with 2.
+program at any time, and give the same command to resume. The file is JSON, with the seed, any
+purse that you chose and your moves. If it can't be resumed or saved, the program says why and exits
+with 2.
+
+## Choosing your purse
+`--purse N` opens the game with N grains for you, from 40 to 60, and the closing line repeats it. In
+a single fall, all else is as the seed usually deals it.
+
+In a season, N is your purse in the first fall, and you still get each band once: the fall in which
+the seed would have given you N's band trades its purses with the first. The ornaments come in their
+usual order. A kept season remembers N, and refuses any `--purse` but your first purse in it.
 
 ## What's proved
-These hold for every seed and whatever you type, in a single fall and in each fall of a season.
+These hold for every seed, any `--purse` and whatever you type, in a single fall and in each fall
+of a season.
 
 - **The deal.** Everyone starts with 40 to 60 grains and no trick. Twelve ornaments are offered,
   none twice, and the one that you glimpse is the one that comes next.
+- **A chosen purse.** A fall or a season that's dealt for a chosen purse opens with exactly that
+  many grains for you, and a kept season resumes with one only if it opened so.
 - **Sinking.** At every depth a diatom weighs the glass that it was dealt, less its winning bids,
   plus its trick. Every sighting, new or remembered, has the watcher's own weight and the others'
   places by those weights. Of any three sightings in a row, at least one is at a diatom's true
@@ -92,14 +105,15 @@ These hold for every seed and whatever you type, in a single fall and in each fa
   which also checks that each fall's own purses and shells are the ones that are scored.
 - Splitting a line into lower-case words, and `watch`, `shells`, `standings` and `help`. That one
   wrong key never quits.
-- The command itself: that it hands on each line, prints each reply and nothing more but the seed,
-  repeats a seed's game and exits with the right code.
+- The command itself: that it hands on each line, prints each reply and nothing more but the closing
+  line, repeats a game from that line's options and exits with the right code.
+- That `--purse` is read and handed to the deal, and that it changes no more than is said above.
 - The file itself: that a kill, a power cut or a failing disk leaves a season that resumes with
   every move that you saw, that a second run can't overwrite the first, and that a bad file is
   refused and left alone. What's shown on resuming.
 - Chance: that whims are unrelated to your purse, and that the seeds draw the currents evenly
   enough to give everyone in a dead heat the same chance. That a season's arrangement of bands, and
-  each amount in its band, is drawn evenly.
+  each amount in its band, is drawn evenly, and with `--purse`, from the arrangements that fit it.
 - How much a shell wants an ornament and what that is worth, what the rivals guess and expect, that
   they make their usual bid when no habit applies, and who is fooled by a trick.
 - That each flourish suits the number of diatoms, and that the opening's prices are true.
@@ -114,7 +128,8 @@ its own purse, the depth, the shells and the ornaments in sight.
 - The **patient watcher** also uses every sighting so far, and allows for each rival's trick.
 - The **trusting watcher** bids by the patient one's rules, but believes the latest sighting.
 
-These are their wins on seeds 0 to 19,999, which weren't used for tuning. A shared win counts.
+These are their wins on seeds 0 to 19,999, which weren't used for tuning. A shared win counts, and
+no purse is chosen.
 
 | Player | Wins in a hundred |
 |-|-:|
