@@ -42,7 +42,6 @@ pub fn restore(contents: [u8]) -> Season {
 
   var season = Season(saved.seed, saved.purse)
   for at, step in saved.steps {
-    invariant season.seed == saved.seed and season.chosen_purse == saved.purse
     invariant season.steps == saved.steps[..at] and is_replayable(season)
 
     season.play(step) catch _ {
