@@ -51,58 +51,57 @@ usual order. A kept season remembers N, and refuses any `--purse` but your first
 
 ## What's proved
 These hold for every seed, any `--purse` and whatever you type, in a single fall and in each fall
-of a season.
+of a season. The proofs are about the game's own record of what happens. Reading your options and
+lines, printing that record truly, and reading and writing the file are only tested.
 
 - **The deal.** Everyone starts with 40 to 60 grains and no trick. Twelve ornaments are offered,
   none twice, and the one that you glimpse is the one that comes next.
-- **A chosen purse.** A fall or a season that's dealt for a chosen purse opens with exactly that
-  many grains for you, and a kept season resumes with one only if it opened so.
+- **A chosen purse.** With `--purse N`, you open the fall or the season with exactly N grains. A
+  kept season that you opened with any other amount isn't resumed.
 - **Sinking.** At every depth a diatom weighs the glass that it was dealt, less its winning bids,
-  plus its trick. Every sighting, new or remembered, has the watcher's own weight and the others'
-  places by those weights. Of any three sightings in a row, at least one is at a diatom's true
-  weight.
+  plus its trick. Who floats above or below whom, and how far, follows from those weights alone. Of
+  any three sightings in a row, at least one shows a diatom's true weight.
 - **Auctions.** Nobody outbid the winner, a pass never wins, and a tie goes to whoever was lower.
   The winner pays exactly the bid, nobody else pays, and nobody bids glass that they don't have.
-- **Dead heats.** One of 60 currents settles a tie in both bid and weight, and everyone who is tied
-  wins by just as many of them.
+- **Dead heats.** A tie in both bid and weight is settled by the current, which is one of 60. Those
+  who are tied each win with an equal share of the 60.
 - **Rivals know only what they could observe.** A rival makes the same move in any two games with
   the same winners, sightings and ornaments in sight, if its own purse, tricks and whim were alike.
-  Your sealed bid plays no part, and whims don't change after the deal.
+  (A whim is a small random addition to its bid, fixed at the deal.) Your sealed bid plays no part.
 - **You know no more.** Until the seabed, two games that look alike to you are told in the same
-  words. In a season, that's proved of the replies during a fall, given the same earlier scores,
-  and not of the scene that opens a fall or resumes it.
+  words. In a season, that's proved of the replies during a fall, but not of the scene that opens a
+  fall or resumes it.
 - **Habits.** Old Pillbox bids 18 or more just after taking oil, and 16 or less at any other time.
   When nobody weighs less than Needle, she bids nothing and clings to a speck if she can, and she
   bluffs at no other time. Ribbon never bluffs. Little Moon's only trick is a speck, which she takes
   with every bid of 18 or more that she can.
-- **What sets a habit off.** Given how much each shell wants an ornament and what that is worth, Old
-  Pillbox takes oil, Ribbon gives way and Little Moon spoils a set as NOTES.md says (it spoils them
-  for you, too).
-- **Prices.** Before any habit changes it, a rival's bid beats the bid that it expects, or else is
-  at least what the ornament is worth to it. Apart from its whim, it's at most a tenth over that
-  worth.
+- **What sets a habit off.** Old Pillbox takes oil, Ribbon gives way and Little Moon bids to spoil a
+  set when NOTES.md says that they do. (Don't look if you'd rather find out by playing.) How they
+  judge who wants an ornament, and what it's worth, is only tested.
+- **Prices.** A rival's usual bid beats the highest bid that it expects, or else is at least what
+  the ornament is worth to it. Apart from its whim, it's at most a tenth over that worth. That a
+  rival really makes this bid, when no habit applies, is only tested.
 - **The choice.** Each shell ends with just the ornaments that it won and the glass that it didn't
   spend. Some shell is always chosen, and the chosen are exactly those that no other beats on its
   largest set, then its ornaments, then its glass.
-- **Your moves.** Words are read as a move exactly when they spell it. A move that the rules allow
-  is played once, with that bid and that trick, and no other line changes the game. Only the word
-  `quit` or the last seabed brings a last reply.
+- **Your moves.** A move that you type is played once, with that bid and that trick, if the rules
+  allow it. No other line changes a fall. No line ends the game early but the word `quit`.
 - **A season's deal.** Everyone is dealt each band exactly once, and no two share a band in a fall.
   A move changes no fall but its own. Only the word `next` begins another, and only between falls.
-- **Points.** Given a fall's purses and shells, everyone earns just what's said above, and a chosen
-  shell earns more than any other. Only finished falls are scored. Someone always wins the season,
-  and the winners are exactly those whom nobody beats on points, and then on rings.
-- **Keeping a season.** The text that a season is saved as reads back as exactly that season. A line
-  that changes a kept season gets no reply unless its save has succeeded. Without `--keep`, no file
-  is written.
+- **Points.** Given a fall's purses and shells, everyone earns just what "Seasons" says, and a
+  chosen shell earns more than any that isn't. Only finished falls are scored. Someone always wins
+  the season, and the winners are exactly those whom nobody beats on points, and then on rings.
+- **Keeping a season.** The text that a season is saved as reads back as exactly that season.
+  Without `--keep`, no file is written. With it, each move is saved before you see its result. The
+  proved part of that is that a save is tried, and that the move gets no reply if the save reports
+  a failure. That the move is really on the disk before anything is shown is only tested.
 - **No crashes.** No index, sum or assumption in the program can fail. That leaves out running out
   of memory, and output that can't be written.
 
 ## What's only tested
-- That the prose and charts report the game truly, including the verdict. The proofs stop at the
-  game's own record, before it's handed on to be told. What's printed is compared with a plain model
-  over 150 whole games. So are the earnings, the standings and the closing scene, over 100 seasons,
-  which also checks that each fall's own purses and shells are the ones that are scored.
+- That the prose and charts report the game truly, including the verdict. What's printed is compared
+  with a plain model over 150 whole games. So are the earnings, the standings and the closing scene,
+  over 100 seasons, which also checks that each fall is scored by its own purses and shells.
 - Splitting a line into lower-case words, and `watch`, `shells`, `standings` and `help`. That one
   wrong key never quits.
 - The command itself: that it hands on each line, prints each reply and nothing more but the closing
@@ -114,8 +113,7 @@ of a season.
 - Chance: that whims are unrelated to your purse, and that the seeds draw the currents evenly
   enough to give everyone in a dead heat the same chance. That a season's arrangement of bands, and
   each amount in its band, is drawn evenly, and with `--purse`, from the arrangements that fit it.
-- How much a shell wants an ornament and what that is worth, what the rivals guess and expect, that
-  they make their usual bid when no habit applies, and who is fooled by a trick.
+- What the rivals guess about purses and expect others to bid, and who is fooled by a trick.
 - That each flourish suits the number of diatoms, and that the opening's prices are true.
 - The balance below.
 
