@@ -34,3 +34,33 @@ These aren't bugs, since README.md or NOTES.md names each gap, but a player coul
      rival wins 5.1 to 6.6, where it asks for 8.
 
    Watching still pays with both, and seasons hardly change: the patient watcher wins 66.0 and 68.6.
+
+## 2027-01-07, at a859eca
+No bug was found. This review looked where the one above didn't, and its three questions still stand.
+
+### What was tried
+- Every rival's bid and trick in 20,000 seasons, 4.8 million moves, against a model of their guesses
+  and prices. All agreed. The model took its numbers from the code, so it doesn't judge the tuning.
+- Chance, in those seasons: the arrangements with and without `--purse`, the ornaments' order,
+  two-way dead heats, and whims against my purse. Also the amounts in a million deals. All were even.
+- The scene on resuming, after each step of 60 seasons, against the same season played without a stop.
+- 3,536 runs with an error or a signal forced at one system call, taking each in turn, for a new
+  file, an old one and a link. Each resumed with every move shown, and then had no stray file.
+- File names that are long, not ASCII or not text, devices, a hard link, the save file as the game's
+  input or output, closed standard streams, and JSON that nearly spells a season.
+- At a terminal: stopping and continuing, resizing or hanging up in the middle of a line, arrow keys,
+  and a paste that runs past the seabed. No line of those 20,000 seasons was over 78 columns.
+- The blind player with bluffs, which README.md doesn't measure, and no new search. It wins 36.0 in
+  a hundred with oil and 35.9 with a speck, and at most 53.0 seasons, so it stays within rule 9.
+
+### For the owner to decide
+Neither is a bug, since the notes allow each, and both are small.
+
+4. **Should a bid count if Enter was never pressed?** With `--season --seed 7 --keep dive`, type
+   `41`, think better of it, and press Ctrl-D to leave. Nothing happens, so press it again. The bid
+   is played and saved, and the season resumes with 17 grains, not 58. That's how a file's last line
+   is read when it has no line end, but it comes near rule 7. Ctrl-C drops the unfinished line.
+5. **Should a kept season stop once its output can't be written?** Give it a file of moves, with its
+   output sent to `/dev/full`. It plays and saves all five falls unseen, and only then reports the
+   failure and exits with 101. No move is lost, but resuming shows just the standings and the
+   closing scene. README.md leaves unwritable output out of "No crashes". A closed pipe does stop it.
