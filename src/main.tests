@@ -521,3 +521,40 @@ test "a season that was kept before --purse resumes, and takes just its dealt on
     expect read_file("dive") == `{"seed":7,"steps":[{"move":{"bid":0}},{"move":{"bid":0}}]}`
   })
 }
+
+const unplayed = "Your last line was unfinished, so it wasn't played.\n"
+
+// Expects the kept season to resume at this depth of the first fall, with no glass spent.
+fn expect_resumes_at(depth: Int) {
+  greeting = replies("--season --keep dive", "")
+  expect greeting.starts_with("Fall 1 of 5 goes on.") and greeting.contains("({depth} of 12)")
+  expect greeting.contains("You have 58 grains.")
+}
+
+test "a bid with no line end isn't played or saved" with scenarios {
+  with_tool(() => {
+    expect replies("--season --seed 7 --keep dive", "41").ends_with("speck.)\n\n{unplayed}")
+    expect_resumes_at(1)
+  })
+}
+
+test "a single fall plays a bid only once it has its LF or CR LF" with scenarios {
+  line_end = each("\n", "\r\n")
+  with_tool(() => {
+    cut = told_with("--seed 7", "pass{line_end}41")
+    expect cut.contains("(2 of 12)") and not cut.contains("(3 of 12)")
+    expect cut.ends_with("You have 54 grains. Your bid? (You may add oil or speck.)\n\n{unplayed}")
+
+    whole = told_with("--seed 7", "pass{line_end}41{line_end}")
+    expect whole.contains("The rim of pores is yours") and whole.contains("You have 13 grains.")
+    expect not whole.contains("unfinished")
+  })
+}
+
+test "next with no line end doesn't begin another fall" with scenarios {
+  with_tool(() => {
+    told = replies("--season --seed 7 --keep dive", "pass\n".repeat(12) + "next")
+    expect told.ends_with("ready to fall again.\n\n{unplayed}")
+    expect replies("--season --keep dive", "").starts_with("Fall 1 of 5 has ended")
+  })
+}
