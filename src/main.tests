@@ -558,3 +558,40 @@ test "next with no line end doesn't begin another fall" with scenarios {
     expect replies("--season --keep dive", "").starts_with("Fall 1 of 5 has ended")
   })
 }
+
+type Typed = bid(Move) | next | watch | blank
+
+fn Typed.line(self) -> Text {
+  match self {
+    :bid(move) => "{move.bid} {move.trick?.name else ""}"
+    :next => "next"
+    :watch => "watch"
+    :blank => ""
+  }
+}
+
+// The passes leave a season two moves from its first seabed, and a single fall can't reach its own.
+test "wherever the input is cut, just its whole lines are played and saved" (
+  typed: [Typed; 4],
+  has_cr: Bool,
+  is_kept: Bool,
+) with scenarios {
+  set_time_limit(120s)
+  options = if is_kept { "--season --seed 7" } else { "--seed 7" }
+  arguments = if is_kept { "{options} --keep dive" } else { Text(options) }
+  passes = "pass\n".repeat(if is_kept { 10 } else { 0 })
+  with_tool(() => {
+    var whole = copy passes
+    for line in typed.map(one => one.line() + if has_cr { "\r" } else { "" }) {
+      remove_file("dive")
+      (told, kept) = (told_before(options, arguments, whole), read_file("dive"))
+      for size in 1..=line.size {
+        remove_file("dive")
+        expect told_before(options, arguments, whole + line[..size]) == "{told}\n{unplayed}"
+        expect read_file("dive") == kept
+      }
+
+      whole += "{line}\n"
+    }
+  })
+}
