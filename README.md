@@ -24,6 +24,9 @@ just (1 to 5 grains), well (6 to 15) or far above or below you. Prices stay secr
 | `shells` | see what everyone has won |
 | `help`, `quit` | read the rules, or stop |
 
+A line counts only once it has its line end, LF or CR LF, whether it comes from a terminal, a file
+or a pipe. If the input ends in the middle of one, the game says that it wasn't played, and stops.
+
 An ornament is a rim, spiral, star or fan, made of spines, pores, ribs or beads. The largest set
 that shares a shape or a stuff wins. Ties go to more ornaments, and then to more glass left.
 

@@ -4,6 +4,7 @@ must not panic
 import cli
 import io
 import ./descent { OpeningGrains }
+import ./dialogue
 import ./game { Game }
 import ./keeping { SeasonFile, Trouble }
 import ./saves { Flaw }
@@ -41,8 +42,8 @@ fn deal_options(seed: Int, purse: OpeningGrains?) -> Text {
 fn converse(seed: Int, purse: OpeningGrains?) {
   var game = Game(seed, purse), input = io.stdin()
   Console.print(session.opening(game))
-  while input.read_line() is some(line) {
-    reply = session.respond(edit game, line.utf8_lossy())
+  while dialogue.read_line(edit input) is some(line) {
+    reply = session.respond(edit game, line)
     Console.print(reply.text)
     if reply.is_finished { break }
   }
@@ -93,8 +94,8 @@ fn answer(edit season: Season, edit file: SeasonFile?, line: Str) -> session.Rep
 // Plays until the season ends, the player quits or the input runs out.
 fn converse_for_season(seed: Int?, purse: OpeningGrains?, take file: SeasonFile?) {
   var season = open_season(seed, purse, edit file), input = io.stdin()
-  while season.phase() != :over and input.read_line() is some(line) {
-    reply = answer(edit season, edit file, line.utf8_lossy())
+  while season.phase() != :over and dialogue.read_line(edit input) is some(line) {
+    reply = answer(edit season, edit file, line)
     Console.print(reply.text)
     if reply.is_finished { break }
   }
@@ -107,6 +108,9 @@ fn play(options: Options) {
   // Without --keep, nothing is written.
   claim if options.keep is none { SeasonFile.save never called }
   claim never uses files except [files.read, SeasonFile.save]
+
+  // No other way of reading can hand on an unfinished line.
+  claim never uses Stdin except [io.stdin, dialogue.read_line]
 
   if not options.season {
     return converse(options.seed else Random.below(fresh_seeds), options.purse)

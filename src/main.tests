@@ -72,9 +72,8 @@ test "every line goes to the game as it was typed, and every reply is printed" (
     if game.offer() is not none { expected += "\n" + session.respond(edit game, line).text }
   }
 
-  // The last line has no line break after it.
   with_tool(() => {
-    expect run_command("--seed {seed}", input: lines.join("\n")).stdout
+    expect run_command("--seed {seed}", input: lines.join("\n") + "\n").stdout
       == "{expected}\n\nTo fall this way again, use --seed {seed}\n"
   })
 }
@@ -271,7 +270,7 @@ test "stopping after every line changes no reply" with scenarios {
       pieced += replies("--season --keep dive", "{line}\n").trim_prefix(greeting)
     }
 
-    expect pieced == replies("--season --seed 7", lines.join("\n"))
+    expect pieced == replies("--season --seed 7", lines.join("\n") + "\n")
   })
 }
 
@@ -593,5 +592,19 @@ test "wherever the input is cut, just its whole lines are played and saved" (
 
       whole += "{line}\n"
     }
+  })
+}
+
+test "a line may come in pieces, and the first may have a byte-order mark" with scenarios {
+  with_tool(() => {
+    process = start_command("--seed 7")
+    for byte in "\u{feff}pass\r\n41\n".bytes {
+      process.type_bytes([byte])
+      scenarios.wait(10ms)
+    }
+
+    process.close_input()
+    expect process.wait_for_exit(1s) == 0
+    expect process.stdout() == run_command("--seed 7", input: "pass\n41\n").stdout
   })
 }

@@ -24,6 +24,12 @@ expect_count 100001 "The water doesn't understand"
 expect_count 1 "You don't have that much glass"
 expect_count 1 'meters down'
 
+# A file's last line isn't played if it has no line end, however long it is.
+{ printf 'pass\n41'; head -c 10000000 /dev/zero | tr '\0' ' '; } > moves
+"$PROGRAM" --seed 7 < moves > out
+expect_count 2 'Your bid?'
+expect_count 1 "so it wasn't played"
+
 # Input that can't be read, as a folder can't, exits with 2.
 code=0
 "$PROGRAM" --seed 7 < . > out 2> errors || code=$?

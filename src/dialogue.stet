@@ -1,0 +1,29 @@
+// Lines to and from the player.
+import io
+
+// Returns none once the input has ended. A line only counts if it has its line end.
+pub fn read_line(edit input: io.Reader) -> Text? {
+  claim before io.Reader.read_line(_, _) { last wait_for_line returned true }
+
+  if wait_for_line(edit input) { return input.read_line().map(line => line.utf8_lossy()) }
+  if not input.buffered().is_empty() {
+    Console.print("\nYour last line was unfinished, so it wasn't played.")
+  }
+
+  none
+}
+
+// Returns false if the input ends first.
+fn wait_for_line(edit input: io.Reader) -> Bool {
+  claim if succeeds { result == input.buffered().has('\n') }
+
+  var searched: Size = 0
+  while not input.buffered()[searched..].has('\n') {
+    invariant searched <= input.buffered().size and not input.buffered()[..searched].has('\n')
+
+    searched = input.buffered().size
+    if input.fill(searched + 1) == searched { return false }
+  }
+
+  true
+}
