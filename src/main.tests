@@ -608,3 +608,63 @@ test "a line may come in pieces, and the first may have a byte-order mark" with 
     expect process.stdout() == run_command("--seed 7", input: "pass\n41\n").stdout
   })
 }
+
+// An output that takes just so many more prints, as a disk that's filling up does.
+shared type FillingOutput { room: Int, written: List<u8> = [] }
+
+FillingOutput is Stdout {
+  fn write(edit self, data: [u8]) { _ = @write_unbuffered(data, 0) }
+
+  fn flush(self) -> Stdout.flush {
+    if @room < 0 { :failed(:full) } else { :done }
+  }
+
+  fn write_unbuffered(edit self, data: [u8], _more_ms: Int) -> Stdout.write_unbuffered {
+    @room -= 1
+    if @room < 0 { return :failed(:full) }
+    @written.extend(data)
+    :done
+  }
+}
+
+FillingOutput is Console {
+  fn print(edit self, text: Str) { @write("{text}\n") }
+  fn line(edit self, line: LogLine) { @print("{line}") }
+}
+
+// With ROOM=n in front of a command, only its first n prints can be written.
+fn with_filling_output(scene: fn()) {
+  scenarios.run(() => {
+    room = Env.get("ROOM")?.to_int() else return main()
+    var output = FillingOutput { room }
+    exit_code = with Stdout, Console = edit output { main() }
+    Stdout.write(output.written)
+    exit_code
+  }, autostart: false, scene)
+}
+
+fn expect_unwritten(run: scenarios.CommandResult) {
+  expect run.exit_code == 2 and run.stderr == "glass: can't write its output: the disk is full\n"
+}
+
+test "a game that can show nothing says so, and plays nothing" with scenarios {
+  with_filling_output(() => {
+    for arguments in ["--season --seed 7 --keep dive", "--seed 7", "--season --seed 7"] {
+      expect_unwritten(run_command("ROOM=0 {arguments}", input: season_lines("pass\n".repeat(12))))
+    }
+
+    expect_resumes_at(1)
+  })
+}
+
+test "a move whose result can't be written stays saved, and is the last" with scenarios {
+  with_filling_output(() => {
+    run = run_command(
+      "ROOM=2 --season --seed 7 --keep dive",
+      input: season_lines("pass\n".repeat(12)),
+    )
+    expect_resumes_at(3)
+    expect run.stdout.contains("(2 of 12)") and not run.stdout.contains("(3 of 12)")
+    expect_unwritten(run)
+  })
+}

@@ -69,6 +69,21 @@ expect_count 1 'Fall 2 of 5 goes on'
 expect_count 100000 "The water doesn't understand"
 expect_count 1 '~ The last page ~'
 
+# Plays a season of passes, whose output has been sent where it can't all be written.
+expect_unwritten() {
+  code=0
+  season | "$PROGRAM" "$@" 2> errors || code=$?
+  [ "$code" = 2 ] && grep -q "can't write its output" errors ||
+    { echo "'$*' gave $code" >&2; exit 1; }
+}
+
+expect_unwritten --seed 7 > /dev/full
+expect_unwritten --season --seed 7 > /dev/full
+expect_unwritten --season --seed 7 --keep unseen > /dev/full
+expect_unwritten --season --keep unseen >&-
+"$PROGRAM" --season --keep unseen < /dev/null > out
+expect_count 1 '(1 of 12)'
+
 # A folder, a missing folder, deep nesting and a huge file are all refused.
 expect_refusal --season --keep empty
 expect_refusal --season --keep nowhere/dive
