@@ -112,6 +112,14 @@ fn play(options: Options) {
   // No other way of reading can hand on an unfinished line.
   claim never uses Stdin except [io.stdin, dialogue.read_line]
 
+  // Nothing more is saved until something has been written to the player since the last save.
+  claim before SeasonFile.save(_, _) {
+    after SeasonFile.save(_, _) returned _ { io.write_stdout returned _ }
+  }
+
+  // No line is read once a write has failed.
+  claim before dialogue.read_line(_) { last io.write_stdout returned _ }
+
   if not options.season {
     return converse(options.seed else Random.below(fresh_seeds), options.purse)
   }

@@ -668,3 +668,30 @@ test "a move whose result can't be written stays saved, and is the last" with sc
     expect_unwritten(run)
   })
 }
+
+// Runs a kept season from a file with these contents, or with no file.
+fn run_kept(contents: Str?, variables: Str, input: Str) -> scenarios.CommandResult {
+  if contents is some(text) { write_file("dive", text) } else { remove_file("dive") }
+  run_command("{variables} --season --seed 7 --keep dive", input: input)
+}
+
+test "whichever print fails, the game stops there, at most one step ahead" with scenarios {
+  saved: Str? = each(none, `{"seed":7,"steps":[]}`)
+  last_line = each("quit\n", "41", "")
+  lines = List.filled(12, Text("pass\n")) + ["14\n", "next\n", "watch\n", "3 oil\n", last_line]
+  with_filling_output(() => {
+    whole = run_kept(saved, "", lines.join(""))
+
+    // The first scene, a reply to each line and the closing line are all printed.
+    for room in 0..2 + lines.count(line => not line.is_empty()) {
+      run = run_kept(saved, "ROOM={room}", lines.join(""))
+      kept = kept_steps()
+      expect_unwritten(run)
+      expect whole.stdout.starts_with(run.stdout)
+
+      // The print that failed was the reply to the last of these lines.
+      _ = run_kept(saved, "", lines.first_items(room).join(""))
+      expect kept == kept_steps()
+    }
+  })
+}
