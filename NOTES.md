@@ -28,6 +28,7 @@ None.
 12. I open with exactly the purse that I asked for.
 13. The options in the closing line, with the same moves, give the same game again.
 14. Only a line that I finished is ever played or saved.
+15. A kept season never gets more than one move or `next` ahead of what I've been shown.
 
 ## Other rules
 - Ornaments weigh nothing, so a winner rises by the price that was paid.

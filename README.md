@@ -27,6 +27,10 @@ just (1 to 5 grains), well (6 to 15) or far above or below you. Prices stay secr
 A line counts only once it has its line end, LF or CR LF, whether it comes from a terminal, a file
 or a pipe. If the input ends in the middle of one, the game says that it wasn't played, and stops.
 
+If any of a game's output can't be written, it plays no further line, says so on standard error and
+exits with 2. A move that was saved just before its result failed to print stays saved. A closed
+pipe ends the game at once, with no message.
+
 An ornament is a rim, spiral, star or fan, made of spines, pores, ribs or beads. The largest set
 that shares a shape or a stuff wins. Ties go to more ornaments, and then to more glass left.
 
@@ -99,7 +103,7 @@ lines, printing that record truly, and reading and writing the file are only tes
   proved part of that is that a save is tried, and that the move gets no reply if the save reports
   a failure. That the move is really on the disk before anything is shown is only tested.
 - **No crashes.** No index, sum or assumption in the program can fail. That leaves out running out
-  of memory, and output that can't be written.
+  of memory.
 
 ## What's only tested
 - That the prose and charts report the game truly, including the verdict. What's printed is compared

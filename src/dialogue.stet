@@ -1,5 +1,13 @@
 // Lines to and from the player.
 import io
+import system { FsError }
+
+pub data Unwritten { reason: FsError }
+
+// Writes the text and a line end at once, so that a failure is known before the game goes on.
+pub fn show(text: Str) {
+  io.write_stdout("{text}\n") catch e { fail Unwritten { reason: e.reason } }
+}
 
 // Returns none once the input has ended. A line only counts if it has its line end.
 pub fn read_line(edit input: io.Reader) -> Text? {
@@ -7,7 +15,7 @@ pub fn read_line(edit input: io.Reader) -> Text? {
 
   if wait_for_line(edit input) { return input.read_line().map(line => line.utf8_lossy()) }
   if not input.buffered().is_empty() {
-    Console.print("\nYour last line was unfinished, so it wasn't played.")
+    show("\nYour last line was unfinished, so it wasn't played.")
   }
 
   none

@@ -3,8 +3,9 @@ must not panic
 
 import cli
 import io
+import sockets { Signals }
 import ./descent { OpeningGrains }
-import ./dialogue
+import ./dialogue { Unwritten, show }
 import ./game { Game }
 import ./keeping { SeasonFile, Trouble }
 import ./saves { Flaw }
@@ -41,14 +42,14 @@ fn deal_options(seed: Int, purse: OpeningGrains?) -> Text {
 // Plays until the game ends, the player quits or the input runs out.
 fn converse(seed: Int, purse: OpeningGrains?) {
   var game = Game(seed, purse), input = io.stdin()
-  Console.print(session.opening(game))
+  show(session.opening(game))
   while dialogue.read_line(edit input) is some(line) {
     reply = session.respond(edit game, line)
-    Console.print(reply.text)
+    show(reply.text)
     if reply.is_finished { break }
   }
 
-  Console.print("\nTo fall this way again, use {deal_options(seed, purse)}")
+  show("\nTo fall this way again, use {deal_options(seed, purse)}")
 }
 
 data WrongSeed {}
@@ -64,13 +65,13 @@ fn open_season(seed: Int?, purse: OpeningGrains?, edit file: SeasonFile?) -> Sea
   if edit file is some(kept) and kept.load() is some(season) {
     if seed is not none and seed != season.seed { fail WrongSeed {} }
     if purse is some(grains) and grains != season.first_purse() { fail WrongPurse {} }
-    Console.print(season_session.resumption(season))
+    show(season_session.resumption(season))
     return season
   }
 
   season = Season(seed else Random.below(fresh_seeds), purse)
   if edit file is some(kept) { kept.save(season) }
-  Console.print(season_session.opening(season))
+  show(season_session.opening(season))
   season
 }
 
@@ -96,12 +97,12 @@ fn converse_for_season(seed: Int?, purse: OpeningGrains?, take file: SeasonFile?
   var season = open_season(seed, purse, edit file), input = io.stdin()
   while season.phase() != :over and dialogue.read_line(edit input) is some(line) {
     reply = answer(edit season, edit file, line)
-    Console.print(reply.text)
+    show(reply.text)
     if reply.is_finished { break }
   }
 
   again = deal_options(season.seed, season.chosen_purse)
-  Console.print("\nTo play this season again, use --season {again}")
+  show("\nTo play this season again, use --season {again}")
 }
 
 fn play(options: Options) {
@@ -117,8 +118,9 @@ fn play(options: Options) {
     after SeasonFile.save(_, _) returned _ { io.write_stdout returned _ }
   }
 
-  // No line is read once a write has failed.
+  // No line is read once a write has failed, and nothing is printed in a way that can't fail.
   claim before dialogue.read_line(_) { last io.write_stdout returned _ }
+  claim never uses Stdout except [io.write_stdout]
 
   if not options.season {
     return converse(options.seed else Random.below(fresh_seeds), options.purse)
@@ -134,8 +136,15 @@ fn play(options: Options) {
 fn main() -> u8 {
   options = cli.read<Options>("glass") catch e { return cli.report(explained(e)) }
   play(options) catch e {
+    if e is Unwritten { reason: :closed } {
+      // Nobody is reading any more, so the program ends quietly, as any other would.
+      Signals.exit_with_signal(:pipe)
+      return 141
+    }
+
     return io.report(2, match e {
       io.Error(input) => "glass: {input}"
+      Unwritten(output) => "glass: can't write its output: {output.reason}"
       Flaw(flaw) => "glass: can't resume: {flaw.message}"
       WrongSeed(_) => "glass: can't resume: --seed differs from the file's seed"
       WrongPurse(_) => "glass: can't resume: --purse differs from your first purse in the file"

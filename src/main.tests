@@ -124,7 +124,7 @@ test "a reader that goes away ends the game with 141" with scenarios {
   with_tool(() => {
     process = start_command("")
     process.close_output()
-    expect process.wait_for_exit(1m) == 141
+    expect process.wait_for_exit(1m) == 141 and process.stderr() == ""
   })
 }
 

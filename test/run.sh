@@ -84,6 +84,15 @@ expect_unwritten --season --keep unseen >&-
 "$PROGRAM" --season --keep unseen < /dev/null > out
 expect_count 1 '(1 of 12)'
 
+# A file that can take the opening but not a whole season stops it partway.
+(ulimit -f 16; expect_unwritten --season --seed 7 > out)
+expect_count 1 'THE WEIGHT OF GLASS'
+
+# A closed pipe ends an endless game, with no message.
+yes glub | { "$PROGRAM" 2> errors || echo $? > code; } | head -n 1 > out
+[ "$(cat code)" = 141 ]
+[ ! -s errors ]
+
 # A folder, a missing folder, deep nesting and a huge file are all refused.
 expect_refusal --season --keep empty
 expect_refusal --season --keep nowhere/dive
