@@ -695,3 +695,32 @@ test "whichever print fails, the game stops there, at most one step ahead" with 
     }
   })
 }
+
+// Presses Ctrl-C, and returns all that the game printed before it ended as interrupted.
+fn interrupt(process: HostProcess) -> Text {
+  process.signal(:int)
+  expect process.wait_for_exit(1s) == 130 and process.stderr() == ""
+  process.stdout()
+}
+
+test "Ctrl-C gives the options that play the same game again" with scenarios {
+  arguments = each("--purse 45", "--purse 45 --season")
+  with_tool(() => {
+    process = start_command(arguments)
+    type_until(process, "10\n", "(2 of 12)")
+    told = interrupt(process)
+    options = told.cut_text(" again, use ").1 else panic("there's a closing line")
+    expect options.ends_with(" --purse 45\n")
+    expect run_command(options.trim(), input: "10\n").stdout == told
+  })
+}
+
+test "Ctrl-C drops a half-typed bid, and says nothing of it" with scenarios {
+  with_tool(() => {
+    process = start_command("--season --seed 7 --keep dive")
+    type_until(process, "pass\n41", "(2 of 12)")
+    printed = process.stdout()
+    expect interrupt(process) == "{printed}\nTo play this season again, use --season --seed 7\n"
+    expect_resumes_at(2)
+  })
+}
