@@ -724,3 +724,32 @@ test "Ctrl-C drops a half-typed bid, and says nothing of it" with scenarios {
     expect_resumes_at(2)
   })
 }
+
+// A save takes some milliseconds, so the signal comes before, during and after each of them.
+test "whenever Ctrl-C comes, I get one closing line and keep every move that I saw" with scenarios {
+  with_tool(() => {
+    var prompt_counts = Set<Int>()
+    for delay in 0..100 {
+      remove_file("dive")
+      process = start_command("--season --seed 7 --keep dive")
+      process.type_text("pass\n".repeat(3) + "41")
+      scenarios.wait(1ms * delay)
+      told = interrupt(process)
+      prompt_count = told.count("Your bid?")
+      prompt_counts.add(prompt_count)
+      if prompt_count == 0 {
+        // The game hadn't begun, or else its opening was cut off.
+        expect told == "" or told == "\nTo play this season again, use --season --seed 7\n"
+        expect read_file("dive") is none or kept_steps().is_empty()
+        continue
+      }
+
+      seen = prompt_count - 1
+      expect told == run_command("--season --seed 7", input: "pass\n".repeat(seen)).stdout
+      kept = kept_steps()
+      expect seen <= kept.size <= seen + 1 and kept.all(step => step == :move(Move {}))
+    }
+
+    expect prompt_counts == Set.of([0, 1, 2, 3, 4])
+  })
+}
