@@ -29,6 +29,7 @@ None.
 13. The options in the closing line, with the same moves, give the same game again.
 14. Only a line that I finished is ever played or saved.
 15. A kept season never gets more than one move or `next` ahead of what I've been shown.
+16. Leaving by `quit`, Ctrl-D or Ctrl-C gives me the closing line.
 
 ## Other rules
 - Ornaments weigh nothing, so a winner rises by the price that was paid.
@@ -43,8 +44,11 @@ None.
 - A trick typed without a bid is refused, and isn't taken as a pass.
 - Only the whole word `quit` quits, since `q` is next to `1` on the keyboard. It doesn't ask first.
 - Quitting, or the end of the input, exits with 0 and reveals nothing but the closing line's
-  options. A wrong option or unreadable input exits with 2. After unreadable input or Ctrl-C, the
-  closing line isn't printed.
+  options. A wrong option or unreadable input exits with 2. After unreadable input, the closing line
+  isn't printed.
+- Ctrl-C before a game has begun, as while a season's file is being opened, prints nothing.
+- After Ctrl-C, the program ends as interrupted even if the closing line can't be written. If nobody
+  is reading the output, it waits 5 seconds to write that line, or until a second Ctrl-C.
 - To a rival, an ornament is worth a third to three quarters of a grain more for each grain in its
   purse. Unless it would make a set of three or four, it's worth less while more are still to come.
   Anything is worth a grain, and the last ornament is worth the whole purse.

@@ -27,6 +27,9 @@ just (1 to 5 grains), well (6 to 15) or far above or below you. Prices stay secr
 A line counts only once it has its line end, LF or CR LF, whether it comes from a terminal, a file
 or a pipe. If the input ends in the middle of one, the game says that it wasn't played, and stops.
 
+Leaving by `quit`, Ctrl-D or Ctrl-C prints a closing line, with the options that give the same game
+again. Ctrl-C drops anything half typed, and the program ends as interrupted.
+
 If any of a game's output can't be written, it plays no further line, says so on standard error and
 exits with 2. A move that was saved just before its result failed to print stays saved. A closed
 pipe ends the game at once, with no message.

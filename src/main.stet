@@ -4,6 +4,7 @@ must not panic
 import cli
 import io
 import sockets { Signals }
+import tasks
 import ./descent { OpeningGrains }
 import ./dialogue { Unwritten, show }
 import ./game { Game }
@@ -39,40 +40,38 @@ fn deal_options(seed: Int, purse: OpeningGrains?) -> Text {
   if purse is some(grains) { "--seed {seed} --purse {grains}" } else { "--seed {seed}" }
 }
 
-// Plays until the game ends, the player quits or the input runs out.
+// Plays until the game ends, the player leaves or the input runs out.
 fn converse(seed: Int, purse: OpeningGrains?) {
-  var game = Game(seed, purse), input = io.stdin()
-  show(session.opening(game))
-  while dialogue.read_line(edit input) is some(line) {
-    reply = session.respond(edit game, line)
-    show(reply.text)
-    if reply.is_finished { break }
-  }
-
-  show("\nTo fall this way again, use {deal_options(seed, purse)}")
+  dialogue.closing_with("To fall this way again, use {deal_options(seed, purse)}", () => {
+    var game = Game(seed, purse), input = io.stdin()
+    show(session.opening(game))
+    while dialogue.read_line(edit input) is some(line) {
+      reply = session.respond(edit game, line)
+      show(reply.text)
+      if reply.is_finished { break }
+    }
+  })
 }
 
 data WrongSeed {}
 data WrongPurse {}
 
-// Resumes the file's season, or else starts a new one.
-fn open_season(seed: Int?, purse: OpeningGrains?, edit file: SeasonFile?) -> Season {
-  claim if succeeds { saves.is_replayable(result) }
+// Resumes the file's season, or else starts a new one. Returns it with its first scene.
+fn open_season(seed: Int?, purse: OpeningGrains?, edit file: SeasonFile?) -> (Season, Text) {
+  claim if succeeds { saves.is_replayable(result.0) }
 
   // New or resumed, the season opened with exactly the purse that was asked for.
-  claim if succeeds and purse is some(grains) { result.first_purse() == grains }
+  claim if succeeds and purse is some(grains) { result.0.first_purse() == grains }
 
   if edit file is some(kept) and kept.load() is some(season) {
     if seed is not none and seed != season.seed { fail WrongSeed {} }
     if purse is some(grains) and grains != season.first_purse() { fail WrongPurse {} }
-    show(season_session.resumption(season))
-    return season
+    return (season, season_session.resumption(season))
   }
 
   season = Season(seed else Random.below(fresh_seeds), purse)
   if edit file is some(kept) { kept.save(season) }
-  show(season_session.opening(season))
-  season
+  (season, season_session.opening(season))
 }
 
 fn answer(edit season: Season, edit file: SeasonFile?, line: Str) -> session.Reply {
@@ -92,17 +91,19 @@ fn answer(edit season: Season, edit file: SeasonFile?, line: Str) -> session.Rep
   reply
 }
 
-// Plays until the season ends, the player quits or the input runs out.
+// Plays until the season ends, the player leaves or the input runs out.
 fn converse_for_season(seed: Int?, purse: OpeningGrains?, take file: SeasonFile?) {
-  var season = open_season(seed, purse, edit file), input = io.stdin()
-  while season.phase() != :over and dialogue.read_line(edit input) is some(line) {
-    reply = answer(edit season, edit file, line)
-    show(reply.text)
-    if reply.is_finished { break }
-  }
-
+  (opened, first_scene) = open_season(seed, purse, edit file)
+  var season = opened, input = io.stdin()
   again = deal_options(season.seed, season.chosen_purse)
-  show("\nTo play this season again, use --season {again}")
+  dialogue.closing_with("To play this season again, use --season {again}", () => {
+    show(first_scene)
+    while season.phase() != :over and dialogue.read_line(edit input) is some(line) {
+      reply = answer(edit season, edit file, line)
+      show(reply.text)
+      if reply.is_finished { break }
+    }
+  })
 }
 
 fn play(options: Options) {
@@ -133,9 +134,12 @@ fn play(options: Options) {
   )
 }
 
-fn main() -> u8 {
-  options = cli.read<Options>("glass") catch e { return cli.report(explained(e)) }
+// Plays, reports any failure and returns the exit code.
+fn run(options: Options) -> u8 {
   play(options) catch e {
+    // Ctrl-C came while the season's file was being opened, so there's nothing wrong with it.
+    if e is Trouble(_) and tasks.is_canceled() { return 130 }
+
     if e is Unwritten { reason: :closed } {
       // Nobody is reading any more, so the program ends quietly, as any other would.
       Signals.exit_with_signal(:pipe)
@@ -155,4 +159,14 @@ fn main() -> u8 {
   }
 
   0
+}
+
+// After Ctrl-C, the closing line waits this long for an output that nobody is reading.
+const closing_time = 5s
+
+fn main() -> u8 {
+  options = cli.read<Options>("glass") catch e { return cli.report(explained(e)) }
+  (exit_code, received) = sockets.until_signal([:int], closing_time, () => run(options))
+  if received is some(signal) { Signals.exit_with_signal(signal) }
+  exit_code
 }

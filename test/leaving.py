@@ -5,6 +5,7 @@ import pty
 import re
 import signal
 import subprocess
+import time
 
 PROGRAM = os.environ["PROGRAM"]
 KEPT = ["--season", "--seed", "7", "--keep", "dive"]
@@ -58,3 +59,15 @@ assert play(closing[1].decode().split(), b"10\n") == unechoed, screen
 screen, code = at_terminal(KEPT, b"pass\n", b"41\x03")
 assert code == -signal.SIGINT and screen.endswith(CLOSING) and b"unfinished" not in screen, screen
 expect_resumes_at(2)
+
+# Ctrl-C while the game waits for a slow reader, with more lines to play.
+with open("lines", "wb") as lines:
+    lines.write(b"help\n" * 10_000 + b"41\n")
+game = subprocess.Popen([PROGRAM, *KEPT], stdin=open("lines"), stdout=subprocess.PIPE)
+screen = game.stdout.readline()
+time.sleep(0.5)
+game.send_signal(signal.SIGINT)
+time.sleep(0.5)
+screen += game.stdout.read()
+assert game.wait() == -signal.SIGINT and screen.endswith(CLOSING) and screen.count(CLOSING) == 1
+expect_resumes_at(1)
