@@ -105,6 +105,10 @@ lines, printing that record truly, and reading and writing the file are only tes
   Without `--keep`, no file is written. With it, each move is saved before you see its result. The
   proved part of that is that a save is tried, and that the move gets no reply if the save reports
   a failure. That the move is really on the disk before anything is shown is only tested.
+- **Stopping early.** The game gets a line only once a line end has arrived, and asks for one only
+  if its latest print was written. A kept season is never saved twice without a print being written
+  in between. That the line is just what came before its end, and that the print is the move's own
+  result, is only tested.
 - **No crashes.** No index, sum or assumption in the program can fail. That leaves out running out
   of memory.
 
@@ -116,6 +120,9 @@ lines, printing that record truly, and reading and writing the file are only tes
   wrong key never quits.
 - The command itself: that it hands on each line, prints each reply and nothing more but the closing
   line, repeats a game from that line's options and exits with the right code.
+- What's said and kept when the input is cut at any byte, when any print fails, and whenever Ctrl-C
+  comes. That leaving gives you the closing line. Ctrl-C and Ctrl-D are also tried at a real
+  terminal, by a script that needs Python 3.
 - That `--purse` is read and handed to the deal, and that it changes no more than is said above.
 - The file itself: that a kill, a power cut or a failing disk leaves a season that resumes with
   every move that you saw, that a second run can't overwrite the first, and that a bad file is

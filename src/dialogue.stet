@@ -20,9 +20,10 @@ pub inline fn closing_with<E>(closing_line: Str, talk: fn() fails E) {
   as_cleanup(() => show("\n{closing_line}"))
 }
 
-// Returns none once the input has ended, or after Ctrl-C. A line only counts if it has its line
-// end.
+// Returns none once the input has ended, or after Ctrl-C.
 pub fn read_line(edit input: io.Reader) -> Text? {
+  // A line counts only once it has its line end.
+  claim if succeeds and result is not none { wait_for_line returned true }
   claim before io.Reader.read_line(_, _) { last wait_for_line returned true }
 
   // Ctrl-C is only noticed at a wait, and a line that has already arrived needs none.
