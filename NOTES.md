@@ -22,6 +22,8 @@ None.
 
    The project's own search is the measure. Over 4,000 seasons, the patient watcher also wins more
    than the trusting watcher, the blind player and always bidding 14.
+
+   This rule is meant only for dealt purses, since `--purse` is a handicap that I choose.
 10. In every season, everyone is dealt each band exactly once, and no two share a band in a fall.
 11. Stopping and resuming changes nothing: no move whose result I saw is lost, repeated or taken
     back.
