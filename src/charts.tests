@@ -2,7 +2,8 @@ import ./descent { Turn }
 import ./diatoms { Each }
 import ./judging { Shell }
 import ./purse { Purse }
-import ./views { add_sale, fan_of_ribs, opening_view, rim_of_pores }
+import ./test_helpers/sample_ornaments { fan_of_ribs, rim_of_pores }
+import ./test_helpers/sample_views { add_sale, opening_view }
 
 fn after_two_sales() -> View {
   var view = opening_view(:you, 50, :just_below)

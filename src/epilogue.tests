@@ -1,5 +1,7 @@
-import ./ornaments { Ornament }
-import ./views { fan_of_ribs, rim_of_beads, rim_of_pores, rim_of_spines }
+import ./ornaments
+import ./test_helpers/sample_ornaments {
+  fan_of_ribs, rim_of_beads, rim_of_pores, rim_of_spines, star_of_pores,
+}
 
 const bare = Each.by(_ => Shell { ornaments: [], grains: 20 })
 const pair = Shell { ornaments: [rim_of_spines, rim_of_pores], grains: 1 }
@@ -41,10 +43,7 @@ test "a set of four is called perfect, and is named for what it shares" {
 
 test "a shell with a smaller set plays no part in a tie, however many ornaments it has" {
   adorned = Shell { ornaments: pair.ornaments + [fan_of_ribs], grains: 0 }
-  odd = Shell {
-    ornaments: [fan_of_ribs, rim_of_beads, Ornament { shape: :star, stuff: :pores }],
-    grains: 9,
-  }
+  odd = Shell { ornaments: [fan_of_ribs, rim_of_beads, star_of_pores], grains: 9 }
 
   expect verdict(Each { ..bare, you: pair, needle: odd, moon: adorned })
     .contains("with more ornaments.")

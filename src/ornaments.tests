@@ -1,7 +1,4 @@
-const rim_of_spines = Ornament { shape: :rim, stuff: :spines }
-const rim_of_pores = Ornament { shape: :rim, stuff: :pores }
-const star_of_pores = Ornament { shape: :star, stuff: :pores }
-const fan_of_pores = Ornament { shape: :fan, stuff: :pores }
+import ./test_helpers/sample_ornaments { fan_of_pores, rim_of_pores, rim_of_spines, star_of_pores }
 
 test "the catalog has sixteen different ornaments" {
   expect catalog().size == 16

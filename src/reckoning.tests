@@ -1,4 +1,5 @@
-import ./views { add_sale, fan_of_ribs, opening_view, rim_of_beads, rim_of_pores, rim_of_spines }
+import ./test_helpers/sample_ornaments { fan_of_ribs, rim_of_beads, rim_of_pores, rim_of_spines }
+import ./test_helpers/sample_views { add_sale, opening_view }
 
 test "longing grows with the set that an ornament would make" {
   expect longing([], rim_of_pores) == :curious

@@ -1,5 +1,6 @@
 import ./purse { Bearing, Purse }
-import ./views { add_sale, fan_of_ribs, opening_view, rim_of_beads, rim_of_pores, rim_of_spines }
+import ./test_helpers/sample_ornaments { fan_of_ribs, rim_of_beads, rim_of_pores, rim_of_spines }
+import ./test_helpers/sample_views { add_sale, opening_view }
 
 fn offer_of(ornament: Ornament) -> Offer { Offer { ornament, next: fan_of_ribs } }
 

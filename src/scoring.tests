@@ -1,4 +1,4 @@
-import ./scores { fall_where, pair, season_of, three }
+import ./test_helpers/sample_scores { fall_where, pair, season_of, three }
 
 fn points_of(fall: Each<Score>) -> List<Int> { Diatom.all.map(who => Int(fall.of(who).points)) }
 

@@ -1,4 +1,4 @@
-import ./scores { fall_where, pair, season_of, three }
+import ./test_helpers/sample_scores { fall_where, pair, season_of, three }
 
 test "everyone is told what they earned, and why" {
   expect earnings(fall_where(ribbon: pair)) == """

@@ -1,5 +1,8 @@
 import ./diatoms { Each }
-import ./views { add_sale, fan_of_ribs, opening_view, rim_of_beads, rim_of_pores, rim_of_spines }
+import ./test_helpers/sample_ornaments {
+  fan_of_ribs, rim_of_beads, rim_of_pores, rim_of_spines, star_of_pores,
+}
+import ./test_helpers/sample_views { add_sale, opening_view }
 
 test "an offering says whose set it would enlarge" {
   var view = opening_view(:you, 50, :level)
@@ -14,7 +17,7 @@ test "an offering says whose set it would enlarge" {
     """
 
   add_sale(edit view, rim_of_beads, :needle, :level)
-  add_sale(edit view, Ornament { shape: :star, stuff: :pores }, :you, :level)
+  add_sale(edit view, star_of_pores, :you, :level)
   expect matches(view, rim_of_pores)
     == " It would make a set of three for Needle, or a pair for you."
 

@@ -1,4 +1,5 @@
-import /src/views { fan_of_ribs, opening_view }
+import /src/test_helpers/sample_ornaments { fan_of_ribs }
+import /src/test_helpers/sample_views { opening_view }
 
 const passes = Each.by(_ => Move {})
 

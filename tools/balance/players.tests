@@ -1,4 +1,5 @@
-import /src/views { add_sale, fan_of_ribs, opening_view, rim_of_beads, rim_of_pores, rim_of_spines }
+import /src/test_helpers/sample_ornaments { fan_of_ribs, rim_of_beads, rim_of_pores, rim_of_spines }
+import /src/test_helpers/sample_views { add_sale, opening_view }
 
 // Bids 19 when it foresees 18, and about a grain more for each grain more.
 const outbidding = Rules { rows: [[1900, 0, 0, 714, 0, 0, 0, 0, 0, 0, 0, 0, 0, 0, 0]; 8] }

@@ -1,9 +1,9 @@
 // Builds falls and their scores for other modules' tests.
-import ./diatoms { Diatom, Each }
-import ./judging { Shell }
-import ./purse { Grains }
-import ./scoring { Points, Score }
-import ./views { fan_of_ribs, rim_of_beads, rim_of_pores, rim_of_spines }
+import ../diatoms { Diatom, Each }
+import ../judging { Shell }
+import ../purse { Grains }
+import ../scoring { Points, Score }
+import ./sample_ornaments { fan_of_ribs, rim_of_beads, rim_of_pores, rim_of_spines }
 
 pub const pair = Shell { ornaments: [rim_of_spines, rim_of_pores], grains: 10 }
 pub const three = Shell { ornaments: [rim_of_spines, rim_of_pores, rim_of_beads], grains: 2 }

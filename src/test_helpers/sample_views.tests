@@ -1,13 +1,8 @@
 // Builds views for other modules' tests.
-import ./diatoms { Diatom, Each }
-import ./ornaments { Ornament }
-import ./purse { Bearing, Grains, Purse }
-import ./view { Sale, Sighting, View }
-
-pub const rim_of_spines = Ornament { shape: :rim, stuff: :spines }
-pub const rim_of_pores = Ornament { shape: :rim, stuff: :pores }
-pub const rim_of_beads = Ornament { shape: :rim, stuff: :beads }
-pub const fan_of_ribs = Ornament { shape: :fan, stuff: :ribs }
+import ../diatoms { Diatom, Each }
+import ../ornaments { Ornament }
+import ../purse { Bearing, Grains, Purse }
+import ../view { Sale, Sighting, View }
 
 // The view before the first auction, with all the others floating in one place.
 pub fn opening_view(who: Diatom, grains: Grains, others: Bearing) -> View {
