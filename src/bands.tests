@@ -1,11 +1,12 @@
+import ./test_helpers/fairness { band_of, expect_fair }
+
 fn dealt(seed: Int) -> List<Each<Grains>> {
   var rng = random.new(seed)
   deal(edit rng)
 }
 
-fn band_of(grains: Int) -> Int {
-  expect 40 <= grains <= 60
-  [44, 48, 53, 57].count(least => grains >= least)
+fn rows_of(falls: [Each<Grains>]) -> List<List<Int>> {
+  falls.map(purses => Diatom.all.map(who => Int(purses.of(who))))
 }
 
 // The bands of a deal, with a row for each fall.
@@ -13,17 +14,8 @@ fn square_of(falls: [Each<Grains>]) -> List<List<Int>> {
   falls.map(purses => Diatom.all.map(who => band_of(purses.of(who))))
 }
 
-fn expect_fair(falls: [Each<Grains>]) {
-  square = square_of(falls)
-  expect square.size == 5
-  for at in 0..5 {
-    expect square[at].sorted() == [0, 1, 2, 3, 4]
-    expect square.map(row => row[at]).sorted() == [0, 1, 2, 3, 4]
-  }
-}
-
 test "everyone is dealt each band once, and no two share a band in a fall" (seed: Int) {
-  expect_fair(dealt(seed))
+  expect_fair(rows_of(dealt(seed)))
 }
 
 // With its first row and then its first column put in order, a square is one of 56. Each of those
@@ -46,7 +38,7 @@ test "the arrangement is drawn evenly from all that are possible" {
 test "each amount is drawn evenly within its band, and says nothing of the next fall's" {
   var amounts = Map<Int, Int>(), pairs = Set<(Int, Int)>()
   for seed in 0..4000 {
-    falls = dealt(seed).map(purses => Diatom.all.map(who => Int(purses.of(who))).sorted())
+    falls = rows_of(dealt(seed)).map(purses => purses.sorted())
     for grains in falls.flat_map(purses => purses) { amounts.increment(grains) }
     for band in 0..5 { pairs.add((falls[0][band], falls[1][band])) }
   }
@@ -62,7 +54,7 @@ test "whatever first purse I choose, I have it and the deal is still fair" (seed
   for grains in 40..=60 {
     falls = with_first_purse(dealt(seed), grains)
     expect falls[0].you == grains
-    expect_fair(falls)
+    expect_fair(rows_of(falls))
   }
 }
 

@@ -1,3 +1,5 @@
+import ./test_helpers/text { typed }
+
 test "a bid and a trick can come in either order, in any case" {
   line = each("12 oil", "oil 12", "  Bid 12\tOIL ", "oil bid 012")
   expect parse(line) == :move(Move { bid: 12, trick: :oil })
@@ -8,10 +10,7 @@ test "a pass is a bid of nothing" {
   expect parse("speck pass") == :move(Move { trick: :speck })
 }
 
-test "every move can be typed" (move: Move) {
-  trick = if move.trick is some(taken) { taken.name } else { "" }
-  expect parse("{move.bid} {trick}") == :move(move)
-}
+test "every move can be typed" (move: Move) { expect parse(typed(move)) == :move(move) }
 
 test "anything doubtful is a slip, and not a move" {
   line =

@@ -5,6 +5,8 @@ import server/scenarios {
 }
 import ./diatoms { Diatom }
 import ./purse { Move }
+import ./test_helpers/fairness { expect_fair }
+import ./test_helpers/text { squeezed, typed }
 
 fn with_tool(scene: fn()) { scenarios.run(main, autostart: false, scene) }
 
@@ -65,8 +67,8 @@ test "every line goes to the game as it was typed, and every reply is printed" (
   seed: Int,
   moves: [Move; 12],
 ) with scenarios {
-  lines = moves.flat_map(move => [Text("1o"), "", "{move.bid} {move.trick?.name else ""}", "watch"])
-    + List.filled(12, Text("pass"))
+  lines =
+    moves.flat_map(move => [Text("1o"), "", typed(move), "watch"]) + List.filled(12, Text("pass"))
   var game = Game(seed), expected = session.opening(game)
   for line in lines {
     if game.offer() is not none { expected += "\n" + session.respond(edit game, line).text }
@@ -140,24 +142,6 @@ fn purses_told(text: Str) -> List<List<Int>> {
   lines_starting(text, "purse  ").map(line => line.words().filter_map(word => word.to_int()))
 }
 
-// The band of each of those purses.
-fn bands_told(text: Str) -> List<List<Int>> {
-  purses_told(text).map(purses => {
-    purses.map(grains => {
-      expect 40 <= grains <= 60
-      [44, 48, 53, 57].count(least => grains >= least)
-    })
-  })
-}
-
-fn expect_fair(square: [List<Int>]) {
-  expect square.size == 5
-  for at in 0..5 {
-    expect square[at].sorted() == [0, 1, 2, 3, 4]
-    expect square.map(row => row[at]).sorted() == [0, 1, 2, 3, 4]
-  }
-}
-
 fn ornaments_told(text: Str) -> List<Text> {
   lines_starting(text, "Here is a ").map(line => Text(line.cut(',').0))
 }
@@ -166,7 +150,7 @@ test "a season of passes is dealt fairly, earns nothing and ends by itself" with
   with_tool(() => {
     run = run_command("--season --seed 7", input: season_lines("pass\n".repeat(12)) + "unread\n")
     expect run.exit_code == 0 and run.stderr == "" and run.stdout.count("Your bid?") == 60
-    expect_fair(bands_told(run.stdout))
+    expect_fair(purses_told(run.stdout))
     expect run.stdout.count("You earn 0 points") == 5
     expect lines_starting(run.stdout, "You   ")[4].ends_with("0      0")
     expect run.stdout.ends_with("snow again.\n\nTo play this season again, use --season --seed 7\n")
@@ -188,7 +172,7 @@ test "bidding 14 meets the same purses and ornaments as passing" with scenarios 
     expect bidding.contains("is yours, for 14") and ornaments_told(bidding).size == 60
     expect ornaments_told(bidding) == ornaments_told(passing)
     purses = [bidding, passing].map(told => {
-      lines_starting(told, "purse  ").map(line => line.words().list().join(" "))
+      lines_starting(told, "purse  ").map(line => squeezed(line))
     })
 
     expect purses[0].size == 5 and purses[0] == purses[1]
@@ -341,7 +325,7 @@ test "if only the folder's sync fails, the move is kept but its result isn't sho
 }
 
 test "whatever fails, the season resumes with every move whose result was shown" with scenarios {
-  typed: List<season.Step> = [:move(Move { bid: 3 }), :next, :move(Move { trick: :oil })]
+  steps: List<season.Step> = [:move(Move { bid: 3 }), :next, :move(Move { trick: :oil })]
   with_tool(() => {
     _ = replies("--season --seed 7 --keep dive", "pass\n".repeat(11))
     run = simulate(() => run_command("--season --keep dive", input: "3\nnext\npass oil\n"))
@@ -349,7 +333,7 @@ test "whatever fails, the season resumes with every move whose result was shown"
       ["The seabed", "The second fall", "oil holds you"].count(text => run.stdout.contains(text))
     power_loss()
     kept = kept_steps()[11..]
-    expect kept.size >= shown and kept == typed[..kept.size]
+    expect kept.size >= shown and kept == steps[..kept.size]
     expect run.exit_code != 0 or shown == 3
     expect replies("--season --keep dive", "").contains("Standings")
   })
@@ -462,8 +446,7 @@ test "a season's chart and standings treat a chosen purse as dealt" with scenari
   with_tool(() => {
     told = told_with("--season --seed 7 --purse 60", season_lines("pass\n".repeat(12)))
     expect purses_told(told)[0] == [60, 54, 48, 40, 44]
-    expect lines_starting(told, "You   ")[4].words().list().join(" ")
-      == "You 60 +0 51 +0 53 +0 44 +0 41 +0 0 0"
+    expect squeezed(lines_starting(told, "You   ")[4]) == "You 60 +0 51 +0 53 +0 44 +0 41 +0 0 0"
   })
 }
 
@@ -474,7 +457,7 @@ test "with any purse, a season is dealt fairly and has its usual ornaments" with
     for grains in 40..=60 {
       told = told_with("--season --seed 7 --purse {grains}", lines)
       expect purses_told(told)[0][0] == grains and ornaments_told(told) == usual
-      expect_fair(bands_told(told))
+      expect_fair(purses_told(told))
     }
   })
 }
@@ -558,11 +541,11 @@ test "next with no line end doesn't begin another fall" with scenarios {
   })
 }
 
-type Typed = bid(Move) | next | watch | blank
+type Entry = bid(Move) | next | watch | blank
 
-fn Typed.line(self) -> Text {
+fn Entry.line(self) -> Text {
   match self {
-    :bid(move) => "{move.bid} {move.trick?.name else ""}"
+    :bid(move) => typed(move)
     :next => "next"
     :watch => "watch"
     :blank => ""
@@ -571,7 +554,7 @@ fn Typed.line(self) -> Text {
 
 // The passes leave a season two moves from its first seabed, and a single fall can't reach its own.
 test "wherever the input is cut, just its whole lines are played and saved" (
-  typed: [Typed; 4],
+  entries: [Entry; 4],
   has_cr: Bool,
   is_kept: Bool,
 ) with scenarios {
@@ -581,7 +564,7 @@ test "wherever the input is cut, just its whole lines are played and saved" (
   passes = "pass\n".repeat(if is_kept { 10 } else { 0 })
   with_tool(() => {
     var whole = copy passes
-    for line in typed.map(one => one.line() + if has_cr { "\r" } else { "" }) {
+    for line in entries.map(entry => entry.line() + if has_cr { "\r" } else { "" }) {
       remove_file("dive")
       (told, kept) = (told_before(options, arguments, whole), read_file("dive"))
       for size in 1..=line.size {

@@ -1,4 +1,5 @@
 import ./purse { Move }
+import ./test_helpers/text { squeezed, typed }
 
 fn say(edit season: Season, line: Str) -> Text { respond(edit season, line).text }
 
@@ -30,7 +31,7 @@ test "after next I'm seen at my true weight with an empty shell, and may take a 
   expect scene.contains("The second fall") and scene.contains("(1 of 12)")
   expect scene.ends_with("(You may add oil or speck.)") and not scene.contains("WEIGHT OF GLASS")
   grains = season.game().your_view().purse.grains
-  expect say(edit season, "watch").words().list().join(" ").contains("start {grains} ")
+  expect squeezed(say(edit season, "watch")).contains("start {grains} ")
   expect say(edit season, "shells").count("nothing yet") == 5
   expect say(edit season, "pass speck").contains("The speck draws you down.")
 }
@@ -76,7 +77,7 @@ test "any season is told to its end in lines that fit a terminal" (seed: Int, mo
     }
 
     before = copy season
-    text += "\n" + say(edit season, "{moves[at].bid / 2} {moves[at].trick?.name else ""}")
+    text += "\n" + say(edit season, typed(Move { ..moves[at], bid: moves[at].bid / 2 }))
     if season == before { text += "\n" + say(edit season, "pass") }
     at += 1
   }

@@ -6,10 +6,9 @@ import ./diatoms { Diatom }
 import ./ornaments { Shape, Stuff }
 import ./season { Season }
 import ./season_session
+import ./test_helpers/text { squeezed }
 
 const names: [Str; 5] = ["You", "Old Pillbox", "Needle", "Ribbon", "Little Moon"]
-
-fn squeezed(text: Str) -> Text { text.words().list().join(" ") }
 
 fn merit(ending: Ending, who: Diatom) -> (Int, Int, Int) {
   shell = ending.shells.of(who)

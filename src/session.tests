@@ -1,3 +1,5 @@
+import ./test_helpers/text { typed }
+
 test "a slip or a refused move is explained, and costs nothing" {
   (line, message) = each(
     ("", "The water doesn't understand."),
@@ -19,7 +21,7 @@ test "a slip or a refused move is explained, and costs nothing" {
 test "an allowed move is played once, as it was typed" (seed: Int, wish: Move) {
   var typed_in = Game(seed), played = Game(seed)
   move = Move { ..wish, bid: wish.bid % (played.your_view().purse.grains + 1) }
-  reply = respond(edit typed_in, "{move.bid} {move.trick?.name else ""}")
+  reply = respond(edit typed_in, typed(move))
   played.play(move)
   expect typed_in == played and not reply.is_finished
 }
@@ -45,8 +47,7 @@ test "any line gets an answer" (line: Text) {
 
 test "any game is told to its end in lines that fit a terminal" (seed: Int, moves: List<Move>) {
   var game = Game(seed), text = opening(game)
-  typed = moves.map(move => "{move.bid} {move.trick?.name else ""}")
-  for line in typed + List.filled(12, Text("pass")) {
+  for line in moves.map(move => typed(move)) + List.filled(12, Text("pass")) {
     for asked in [Text("help"), "shells", "watch", line] {
       text += "\n" + respond(edit game, asked).text
     }

@@ -1,4 +1,5 @@
 import ./test_helpers/sample_scores { fall_where, pair, season_of, three }
+import ./test_helpers/text { squeezed }
 
 test "everyone is told what they earned, and why" {
   expect earnings(fall_where(ribbon: pair)) == """
@@ -38,5 +39,5 @@ test "the closing scene names the winner, and says if the rings decided" {
     (4, 1, "The best totals are equal, so the rings decide. You win the season, with"),
   )
   scene = closing_scene(season_of([5, 5, 2, 0, 0], [0, 0, 7, fourth, fifth]))
-  expect scene.words().list().join(" ").contains("what it was given. {verdict}")
+  expect squeezed(scene).contains("what it was given. {verdict}")
 }

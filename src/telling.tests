@@ -5,9 +5,12 @@ import ./descent { Ending }
 import ./diatoms { Diatom }
 import ./game { Game }
 import ./ornaments { Ornament, Shape, Stuff }
+import ./purse { Move, Trick }
 import ./session
+import ./test_helpers/text { squeezed, typed }
 
 const names: [Str; 5] = ["you", "Old Pillbox", "Needle", "Ribbon", "Little Moon"]
+const tricks: [Trick?; 3] = [none, :oil, :speck]
 
 // The scene before each auction and after the last, and the charts that were asked for before each.
 data Transcript { scenes: List<Text>, watches: List<Text>, shells: List<Text>, ending: Ending }
@@ -19,8 +22,9 @@ fn transcript(seed: Int) -> Transcript {
     watches.push(session.respond(edit game, "watch").text)
     shells.push(session.respond(edit game, "shells").text)
     held = game.your_view().purse
-    trick = if held.can_trick() { ["", "oil", "speck"][rng.below(3)] } else { "" }
-    scenes.push(session.respond(edit game, "{min(rng.below(26), held.grains)} {trick}").text)
+    trick = if held.can_trick() { tricks[rng.below(3)] } else { none }
+    move = Move { bid: min(rng.below(26), held.grains), trick }
+    scenes.push(session.respond(edit game, typed(move)).text)
   }
 
   Transcript { scenes, watches, shells, ending: game.ending() else panic("the game is over") }
@@ -30,8 +34,6 @@ fn transcript(seed: Int) -> Transcript {
 fn in_many_games(check: fn(Transcript)) {
   for seed in 0..150 { check(transcript(seed)) }
 }
-
-fn squeezed(text: Str) -> Text { text.words().list().join(" ") }
 
 fn Ending.grains(self, depth: Int, who: Diatom) -> Int {
   wins = @turns[..depth].filter(turn => turn.winner == who)
