@@ -192,9 +192,10 @@ test "the seed that's printed gives the same season again, even after quitting" 
 // Up to the oil that's taken at the third depth of the second fall.
 const until_oil = "pass\n".repeat(12) + "next\n14\npass\npass oil\n"
 
-// What's printed for these lines, without the closing line, which has to give these options.
-fn told_before(options: Str, arguments: Str, lines: Str) -> Text {
-  run = run_command(arguments, input: lines)
+const season_7 = "--season --seed 7"
+
+// Expects a clean exit, and a closing line with these options. Returns what was printed before it.
+fn before_closing_line(run: scenarios.CommandResult, options: Str) -> Text {
   expect run.exit_code == 0 and run.stderr == ""
   again = if options.starts_with("--season") { "play this season" } else { "fall this way" }
   closing = "\nTo {again} again, use {options}\n"
@@ -202,8 +203,19 @@ fn told_before(options: Str, arguments: Str, lines: Str) -> Text {
   Text(run.stdout.trim_suffix(closing))
 }
 
-fn replies(arguments: Str, lines: Str) -> Text {
-  told_before("--season --seed 7", arguments, lines)
+// Plays with just these options.
+fn play_unkept(options: Str, lines: Str) -> Text {
+  before_closing_line(run_command(options, input: lines), options)
+}
+
+// Plays with these options, and keeps the season in the file dive.
+fn play_kept(options: Str, lines: Str) -> Text {
+  before_closing_line(run_command("{options} --keep dive", input: lines), options)
+}
+
+// Resumes the file dive with no --seed or --purse. Only the closing line gives `first_options`.
+fn resume(first_options: Str, lines: Str) -> Text {
+  before_closing_line(run_command("--season --keep dive", input: lines), first_options)
 }
 
 // Types the lines, and waits for the text to be shown.
@@ -226,17 +238,17 @@ test "a season that's quit or killed goes on just as if it hadn't stopped" with 
     if is_killed { first.signal(:kill) } else { first.type_text("quit\n") }
     expect first.wait_for_exit(1s) is not none
 
-    greeting = replies("--season --keep dive", "")
+    greeting = resume(season_7, "")
     expect greeting.starts_with("Fall 2 of 5 goes on.\n\nStandings    Fall 1  Rings")
     expect greeting.contains("\nYou: ") and greeting.contains(" you, ")
     expect greeting.contains("(4 of 12)") and greeting.ends_with("holds you up. Your bid?\n")
 
-    resumed = replies("--season --keep dive", rest).trim_prefix(greeting)
+    resumed = resume(season_7, rest).trim_prefix(greeting)
     expect resumed.starts_with("Your last trick hasn't worn off yet.")
-    unbroken = replies("--season --seed 7", until_oil + rest)
-    expect unbroken == replies("--season --seed 7", until_oil) + resumed
+    unbroken = play_unkept(season_7, until_oil + rest)
+    expect unbroken == play_unkept(season_7, until_oil) + resumed
 
-    finished = replies("--season --keep dive", "next\nhelp\n")
+    finished = resume(season_7, "next\nhelp\n")
     expect finished.starts_with("Standings") and finished.contains(" the season, with ")
     expect unbroken.ends_with(finished)
   })
@@ -245,16 +257,16 @@ test "a season that's quit or killed goes on just as if it hadn't stopped" with 
 test "stopping after every line changes no reply" with scenarios {
   lines = season_lines("14 oil\n" + "pass\n".repeat(11)).lines()
   with_tool(() => {
-    var pieced = replies("--season --seed 7 --keep dive", "")
+    var pieced = play_kept(season_7, "")
     for line in lines {
-      greeting = replies("--season --keep dive", "")
+      greeting = resume(season_7, "")
       expect greeting.lines().all(shown => shown.size < 80)
       expect greeting.contains("Type next") == (line == "next")
       expect not greeting.contains("WEIGHT OF GLASS")
-      pieced += replies("--season --keep dive", "{line}\n").trim_prefix(greeting)
+      pieced += resume(season_7, "{line}\n").trim_prefix(greeting)
     }
 
-    expect pieced == replies("--season --seed 7", lines.join("\n") + "\n")
+    expect pieced == play_unkept(season_7, lines.join("\n") + "\n")
   })
 }
 
@@ -269,16 +281,16 @@ fn expect_refusal(arguments: Str, why: Str) {
 test "a kept season takes only its own seed, and only with --season" with scenarios {
   with_tool(() => {
     expect_refusal("--keep dive", "--keep needs --season")
-    _ = replies("--season --seed 7 --keep dive", until_oil)
+    _ = play_kept(season_7, until_oil)
     expect_refusal("--season --seed 8 --keep dive", "--seed differs")
     expect_refusal("--keep dive", "--keep needs --season")
-    expect replies("--season --seed 7 --keep dive", "").contains("(4 of 12)")
+    expect play_kept(season_7, "").contains("(4 of 12)")
   })
 }
 
 test "a file that can't be resumed is refused, and left as it was" with scenarios {
   with_tool(() => {
-    _ = replies("--season --seed 7 --keep dive", until_oil)
+    _ = play_kept(season_7, until_oil)
     saved = read_file("dive") else panic("the season was saved")
     for (contents, why) in [
       (Text(""), "is empty"),
@@ -327,7 +339,7 @@ test "if only the folder's sync fails, the move is kept but its result isn't sho
 test "whatever fails, the season resumes with every move whose result was shown" with scenarios {
   steps: List<season.Step> = [:move(Move { bid: 3 }), :next, :move(Move { trick: :oil })]
   with_tool(() => {
-    _ = replies("--season --seed 7 --keep dive", "pass\n".repeat(11))
+    _ = play_kept(season_7, "pass\n".repeat(11))
     run = simulate(() => run_command("--season --keep dive", input: "3\nnext\npass oil\n"))
     shown =
       ["The seabed", "The second fall", "oil holds you"].count(text => run.stdout.contains(text))
@@ -335,7 +347,7 @@ test "whatever fails, the season resumes with every move whose result was shown"
     kept = kept_steps()[11..]
     expect kept.size >= shown and kept == steps[..kept.size]
     expect run.exit_code != 0 or shown == 3
-    expect replies("--season --keep dive", "").contains("Standings")
+    expect resume(season_7, "").contains("Standings")
   })
 }
 
@@ -344,14 +356,14 @@ test "whatever fails as a season starts, the same command works afterward" with 
     run = simulate(() => run_command("--season --seed 7 --keep dive"))
     power_loss()
     expect run.stdout == "" or read_file("dive") is not none
-    expect replies("--season --seed 7 --keep dive", "").contains("(1 of 12)")
+    expect play_kept(season_7, "").contains("(1 of 12)")
   })
 }
 
 test "of two runs that move at once in one file, one is shown and the other refused"
     with scenarios {
   with_tool(() => {
-    _ = replies("--season --seed 7 --keep dive", "")
+    _ = play_kept(season_7, "")
     runs = [start_command("--season --keep dive"), start_command("--season --keep dive")]
     for run in runs { type_until(run, "", "Your bid?") }
     simulate(only: [], () => {
@@ -377,12 +389,9 @@ test "a file that's removed during a season is written again" with scenarios {
   })
 }
 
-// What's printed before the closing line, which has to repeat these options.
-fn told_with(options: Str, lines: Str) -> Text { told_before(options, options, lines) }
-
 test "with a purse of 40, I can bid 40 and no more, among the usual companions" with scenarios {
   with_tool(() => {
-    told = told_with("--seed 77 --purse 40", "41\n40\n" + "pass\n".repeat(11))
+    told = play_unkept("--seed 77 --purse 40", "41\n40\n" + "pass\n".repeat(11))
     opening = told.cut_text("Your bid?").0
     expect opening.contains("You have 40 grains.")
     expect lines_starting(opening, "Old Pillbox ")[0].contains("just below you")
@@ -396,13 +405,13 @@ test "with a purse of 40, I can bid 40 and no more, among the usual companions" 
 
 test "with a purse of 60, I float lower and meet the usual ornaments" with scenarios {
   with_tool(() => {
-    told = told_with("--seed 77 --purse 60", "pass\n".repeat(12))
+    told = play_unkept("--seed 77 --purse 60", "pass\n".repeat(12))
     opening = told.cut_text("Your bid?").0
     expect lines_starting(opening, "Old Pillbox ")[0].contains("far above")
     expect lines_starting(opening, "Needle and Little Moon ")[0].contains("well above you")
     expect lines_starting(opening, "Ribbon ")[0].contains("level with you")
     expect ornaments_told(told).size == 12
-    expect ornaments_told(told) == ornaments_told(told_with("--seed 77", "pass\n".repeat(12)))
+    expect ornaments_told(told) == ornaments_told(play_unkept("--seed 77", "pass\n".repeat(12)))
   })
 }
 
@@ -410,7 +419,7 @@ test "the purse that the seed deals changes only the closing line" with scenario
   (usual, grains) = each(("--seed 77", 49), ("--season --seed 7", 58))
   lines = season_lines("14 oil\nwatch\n9\nshells\nhelp\n" + "pass\n".repeat(10))
   with_tool(() => {
-    expect told_with("{usual} --purse {grains}", lines) == told_with(usual, lines)
+    expect play_unkept("{usual} --purse {grains}", lines) == play_unkept(usual, lines)
   })
 }
 
@@ -444,7 +453,7 @@ test "the help lists --purse, and what's allowed" with scenarios {
 
 test "a season's chart and standings treat a chosen purse as dealt" with scenarios {
   with_tool(() => {
-    told = told_with("--season --seed 7 --purse 60", season_lines("pass\n".repeat(12)))
+    told = play_unkept("--season --seed 7 --purse 60", season_lines("pass\n".repeat(12)))
     expect purses_told(told)[0] == [60, 54, 48, 40, 44]
     expect squeezed(lines_starting(told, "You   ")[4]) == "You 60 +0 51 +0 53 +0 44 +0 41 +0 0 0"
   })
@@ -453,9 +462,9 @@ test "a season's chart and standings treat a chosen purse as dealt" with scenari
 test "with any purse, a season is dealt fairly and has its usual ornaments" with scenarios {
   lines = season_lines("pass\n".repeat(12))
   with_tool(() => {
-    usual = ornaments_told(told_with("--season --seed 7", lines))
+    usual = ornaments_told(play_unkept(season_7, lines))
     for grains in 40..=60 {
-      told = told_with("--season --seed 7 --purse {grains}", lines)
+      told = play_unkept("--season --seed 7 --purse {grains}", lines)
       expect purses_told(told)[0][0] == grains and ornaments_told(told) == usual
       expect_fair(purses_told(told))
     }
@@ -465,10 +474,10 @@ test "with any purse, a season is dealt fairly and has its usual ornaments" with
 test "a kept season remembers its chosen purse, and takes no other" with scenarios {
   options = "--season --seed 7 --purse 60"
   with_tool(() => {
-    _ = told_before(options, "{options} --keep dive", "pass\nquit\n")
-    resumed = told_before(options, "--season --keep dive", "")
+    _ = play_kept(options, "pass\nquit\n")
+    resumed = resume(options, "")
     expect resumed.contains("(2 of 12)") and resumed.contains("You have 60 grains.")
-    expect told_before(options, "--season --purse 60 --keep dive", "") == resumed
+    expect before_closing_line(run_command("--season --purse 60 --keep dive"), options) == resumed
     expect_refusal("--season --purse 59 --keep dive", "--purse differs")
 
     // The seed's own purse was never this season's.
@@ -480,16 +489,16 @@ test "a season with a purse from another band resumes as if it hadn't stopped" w
   options = "--season --seed 7 --purse 41"
   (before, rest) = ("30\n" + "pass\n".repeat(11) + "next\n", "9\npass\n".repeat(6) + "next\n")
   with_tool(() => {
-    begun = told_before(options, "{options} --keep dive", before)
-    greeting = told_before(options, "--season --purse 41 --keep dive", "")
+    begun = play_kept(options, before)
+    greeting = before_closing_line(run_command("--season --purse 41 --keep dive"), options)
 
     // It's the first fall's purse that counts, and not this fall's.
     expect greeting.contains("You have 51 grains.")
     expect_refusal("--season --purse 51 --keep dive", "--purse differs")
 
-    resumed = told_before(options, "--season --keep dive", rest.repeat(4)).trim_prefix(greeting)
+    resumed = resume(options, rest.repeat(4)).trim_prefix(greeting)
     expect resumed.contains("~ The last page ~")
-    expect begun + resumed == told_with(options, before + rest.repeat(4))
+    expect begun + resumed == play_unkept(options, before + rest.repeat(4))
   })
 }
 
@@ -498,7 +507,8 @@ test "a season that was kept before --purse resumes, and takes just its dealt on
   with_tool(() => {
     write_file("dive", `{"seed":7,"steps":[{"move":{"bid":0}}]}`)
     expect_refusal("--season --purse 60 --keep dive", "--purse differs")
-    greeting = replies(arguments, "pass\n").cut_text("Your bid?").0
+    told = before_closing_line(run_command(arguments, input: "pass\n"), season_7)
+    greeting = told.cut_text("Your bid?").0
     expect greeting.contains("(2 of 12)") and greeting.contains("You have 58 grains.")
     expect read_file("dive") == `{"seed":7,"steps":[{"move":{"bid":0}},{"move":{"bid":0}}]}`
   })
@@ -508,14 +518,14 @@ const unplayed = "Your last line was unfinished, so it wasn't played.\n"
 
 // Expects the kept season to resume at this depth of the first fall, with no glass spent.
 fn expect_resumes_at(depth: Int) {
-  greeting = replies("--season --keep dive", "")
+  greeting = resume(season_7, "")
   expect greeting.starts_with("Fall 1 of 5 goes on.") and greeting.contains("({depth} of 12)")
   expect greeting.contains("You have 58 grains.")
 }
 
 test "a bid with no line end isn't played or saved" with scenarios {
   with_tool(() => {
-    expect replies("--season --seed 7 --keep dive", "41").ends_with("speck.)\n\n{unplayed}")
+    expect play_kept(season_7, "41").ends_with("speck.)\n\n{unplayed}")
     expect_resumes_at(1)
   })
 }
@@ -523,11 +533,11 @@ test "a bid with no line end isn't played or saved" with scenarios {
 test "a single fall plays a bid only once it has its LF or CR LF" with scenarios {
   line_end = each("\n", "\r\n")
   with_tool(() => {
-    cut = told_with("--seed 7", "pass{line_end}41")
+    cut = play_unkept("--seed 7", "pass{line_end}41")
     expect cut.contains("(2 of 12)") and not cut.contains("(3 of 12)")
     expect cut.ends_with("You have 54 grains. Your bid? (You may add oil or speck.)\n\n{unplayed}")
 
-    whole = told_with("--seed 7", "pass{line_end}41{line_end}")
+    whole = play_unkept("--seed 7", "pass{line_end}41{line_end}")
     expect whole.contains("The rim of pores is yours") and whole.contains("You have 13 grains.")
     expect not whole.contains("unfinished")
   })
@@ -535,9 +545,9 @@ test "a single fall plays a bid only once it has its LF or CR LF" with scenarios
 
 test "next with no line end doesn't begin another fall" with scenarios {
   with_tool(() => {
-    told = replies("--season --seed 7 --keep dive", "pass\n".repeat(12) + "next")
+    told = play_kept(season_7, "pass\n".repeat(12) + "next")
     expect told.ends_with("ready to fall again.\n\n{unplayed}")
-    expect replies("--season --keep dive", "").starts_with("Fall 1 of 5 has ended")
+    expect resume(season_7, "").starts_with("Fall 1 of 5 has ended")
   })
 }
 
@@ -552,6 +562,12 @@ fn Entry.line(self) -> Text {
   }
 }
 
+// Plays a new kept season, or else a single fall.
+fn play_afresh(is_kept: Bool, lines: Str) -> Text {
+  remove_file("dive")
+  if is_kept { play_kept(season_7, lines) } else { play_unkept("--seed 7", lines) }
+}
+
 // The passes leave a season two moves from its first seabed, and a single fall can't reach its own.
 test "wherever the input is cut, just its whole lines are played and saved" (
   entries: [Entry; 4],
@@ -559,17 +575,13 @@ test "wherever the input is cut, just its whole lines are played and saved" (
   is_kept: Bool,
 ) with scenarios {
   set_time_limit(120s)
-  options = if is_kept { "--season --seed 7" } else { "--seed 7" }
-  arguments = if is_kept { "{options} --keep dive" } else { Text(options) }
   passes = "pass\n".repeat(if is_kept { 10 } else { 0 })
   with_tool(() => {
     var whole = copy passes
     for line in entries.map(entry => entry.line() + if has_cr { "\r" } else { "" }) {
-      remove_file("dive")
-      (told, kept) = (told_before(options, arguments, whole), read_file("dive"))
+      (told, kept) = (play_afresh(is_kept, whole), read_file("dive"))
       for size in 1..=line.size {
-        remove_file("dive")
-        expect told_before(options, arguments, whole + line[..size]) == "{told}\n{unplayed}"
+        expect play_afresh(is_kept, whole + line[..size]) == "{told}\n{unplayed}"
         expect read_file("dive") == kept
       }
 
@@ -652,28 +664,31 @@ test "a move whose result can't be written stays saved, and is the last" with sc
   })
 }
 
-// Runs a kept season from a file with these contents, or with no file.
-fn run_kept(contents: Str?, variables: Str, input: Str) -> scenarios.CommandResult {
+// Gives the file dive these contents, or removes it.
+fn reset_file(contents: Str?) {
   if contents is some(text) { write_file("dive", text) } else { remove_file("dive") }
-  run_command("{variables} --season --seed 7 --keep dive", input: input)
 }
 
 test "whichever print fails, the game stops there, at most one step ahead" with scenarios {
   saved: Str? = each(none, `{"seed":7,"steps":[]}`)
   last_line = each("quit\n", "41", "")
   lines = List.filled(12, Text("pass\n")) + ["14\n", "next\n", "watch\n", "3 oil\n", last_line]
+  arguments = "--season --seed 7 --keep dive"
   with_filling_output(() => {
-    whole = run_kept(saved, "", lines.join(""))
+    reset_file(saved)
+    whole = run_command(arguments, input: lines.join(""))
 
     // The first scene, a reply to each line and the closing line are all printed.
     for room in 0..2 + lines.count(line => not line.is_empty()) {
-      run = run_kept(saved, "ROOM={room}", lines.join(""))
+      reset_file(saved)
+      run = run_command("ROOM={room} {arguments}", input: lines.join(""))
       kept = kept_steps()
       expect_unwritten(run)
       expect whole.stdout.starts_with(run.stdout)
 
       // The print that failed was the reply to the last of these lines.
-      _ = run_kept(saved, "", lines.first_items(room).join(""))
+      reset_file(saved)
+      _ = run_command(arguments, input: lines.first_items(room).join(""))
       expect kept == kept_steps()
     }
   })
