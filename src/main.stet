@@ -164,7 +164,7 @@ fn run(options: Options) -> u8 {
 // After Ctrl-C, the closing line waits this long for an output that nobody is reading.
 const closing_time = 5s
 
-fn main() -> u8 {
+pub fn main() -> u8 {
   options = cli.read<Options>("glass") catch e { return cli.report(explained(e)) }
   (exit_code, received) = sockets.until_signal([:int], closing_time, () => run(options))
   if received is some(signal) { Signals.exit_with_signal(signal) }

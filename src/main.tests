@@ -1,14 +1,16 @@
 // These tests run the real main on a simulated machine.
 import server/scenarios {
-  becomes_true, power_loss, read_file, remove_file, run_command, set_disk_fault, start_command,
-  write_file, HostProcess,
+  HostProcess, becomes_true, power_loss, read_file, remove_file, run_command, set_disk_fault,
+  start_command, write_file,
 }
 import ./diatoms { Diatom }
 import ./purse { Move }
 import ./test_helpers/fairness { expect_fair }
-import ./test_helpers/text { squeezed, typed }
-
-fn with_tool(scene: fn()) { scenarios.run(main, autostart: false, scene) }
+import ./test_helpers/running {
+  before_closing_line, expect_refusal, expect_resumes_at, kept_steps, play_kept, play_unkept,
+  resume, season_7, season_lines, type_until, with_tool,
+}
+import ./test_helpers/text { lines_starting, ornaments_told, purses_told, squeezed, typed }
 
 test "a whole game runs from the surface to the microscope" with scenarios {
   with_tool(() => {
@@ -130,22 +132,6 @@ test "a reader that goes away ends the game with 141" with scenarios {
   })
 }
 
-// The lines of a whole season, with these for each fall.
-fn season_lines(fall: Str) -> Text { "{fall}next\n".repeat(4) + fall }
-
-fn lines_starting(text: Str, start: Str) -> List<Text> {
-  text.lines().filter(line => line.starts_with(start)).map(line => Text(line))
-}
-
-// The purses in each seabed chart.
-fn purses_told(text: Str) -> List<List<Int>> {
-  lines_starting(text, "purse  ").map(line => line.words().filter_map(word => word.to_int()))
-}
-
-fn ornaments_told(text: Str) -> List<Text> {
-  lines_starting(text, "Here is a ").map(line => Text(line.cut(',').0))
-}
-
 test "a season of passes is dealt fairly, earns nothing and ends by itself" with scenarios {
   with_tool(() => {
     run = run_command("--season --seed 7", input: season_lines("pass\n".repeat(12)) + "unread\n")
@@ -192,42 +178,6 @@ test "the seed that's printed gives the same season again, even after quitting" 
 // Up to the oil that's taken at the third depth of the second fall.
 const until_oil = "pass\n".repeat(12) + "next\n14\npass\npass oil\n"
 
-const season_7 = "--season --seed 7"
-
-// Expects a clean exit, and a closing line with these options. Returns what was printed before it.
-fn before_closing_line(run: scenarios.CommandResult, options: Str) -> Text {
-  expect run.exit_code == 0 and run.stderr == ""
-  again = if options.starts_with("--season") { "play this season" } else { "fall this way" }
-  closing = "\nTo {again} again, use {options}\n"
-  expect run.stdout.ends_with(closing)
-  Text(run.stdout.trim_suffix(closing))
-}
-
-// Plays with just these options.
-fn play_unkept(options: Str, lines: Str) -> Text {
-  before_closing_line(run_command(options, input: lines), options)
-}
-
-// Plays with these options, and keeps the season in the file dive.
-fn play_kept(options: Str, lines: Str) -> Text {
-  before_closing_line(run_command("{options} --keep dive", input: lines), options)
-}
-
-// Resumes the file dive with no --seed or --purse. Only the closing line gives `first_options`.
-fn resume(first_options: Str, lines: Str) -> Text {
-  before_closing_line(run_command("--season --keep dive", input: lines), first_options)
-}
-
-// Types the lines, and waits for the text to be shown.
-fn type_until(process: HostProcess, lines: Str, shown: Str) {
-  process.type_text(lines)
-  expect becomes_true(1s, () => process.stdout().contains(shown))
-}
-
-fn kept_steps() -> List<season.Step> {
-  saves.restore(read_file("dive") else panic("the season was saved")).steps
-}
-
 test "a season that's quit or killed goes on just as if it hadn't stopped" with scenarios {
   is_killed = each(true, false)
   rest =
@@ -268,14 +218,6 @@ test "stopping after every line changes no reply" with scenarios {
 
     expect pieced == play_unkept(season_7, lines.join("\n") + "\n")
   })
-}
-
-// Expects a refusal before any bid is asked for, which leaves the file as it was.
-fn expect_refusal(arguments: Str, why: Str) {
-  before = read_file("dive")
-  run = run_command(arguments, input: "pass\n")
-  expect run.exit_code == 2 and run.stdout == "" and run.stderr.contains(why)
-  expect read_file("dive") == before
 }
 
 test "a kept season takes only its own seed, and only with --season" with scenarios {
@@ -515,13 +457,6 @@ test "a season that was kept before --purse resumes, and takes just its dealt on
 }
 
 const unplayed = "Your last line was unfinished, so it wasn't played.\n"
-
-// Expects the kept season to resume at this depth of the first fall, with no glass spent.
-fn expect_resumes_at(depth: Int) {
-  greeting = resume(season_7, "")
-  expect greeting.starts_with("Fall 1 of 5 goes on.") and greeting.contains("({depth} of 12)")
-  expect greeting.contains("You have 58 grains.")
-}
 
 test "a bid with no line end isn't played or saved" with scenarios {
   with_tool(() => {
