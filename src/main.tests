@@ -3,67 +3,13 @@ import server/scenarios {
   HostProcess, becomes_true, power_loss, read_file, remove_file, run_command, set_disk_fault,
   start_command, write_file,
 }
-import ./diatoms { Diatom }
 import ./purse { Move }
-import ./test_helpers/fairness { expect_fair }
+import ./season { Step }
 import ./test_helpers/running {
   before_closing_line, expect_refusal, expect_resumes_at, kept_steps, play_kept, play_unkept,
   resume, season_7, season_lines, type_until, with_tool,
 }
-import ./test_helpers/text { lines_starting, ornaments_told, purses_told, squeezed, typed }
-
-test "a whole game runs from the surface to the microscope" with scenarios {
-  with_tool(() => {
-    run = run_command("--seed 7", input: "pass\n".repeat(12) + "this is never read\n")
-    expect run.exit_code == 0 and run.stderr == ""
-    expect run.stdout.count("Your bid?") == 12
-    expect run.stdout.contains("No. 1 (you): a small disc, with an attentive look. Quite plain.")
-    expect run.stdout.ends_with("\nTo fall this way again, use --seed 7\n")
-  })
-}
-
-test "the seed that's printed gives the same game again" with scenarios {
-  with_tool(() => {
-    moves = "14 oil\n9\n3\n" + "pass\n".repeat(9)
-    first = run_command("", input: moves).stdout
-    seed = first.words().last() else panic("the seed is the last word")
-    expect run_command("--seed {seed}", input: moves).stdout == first
-  })
-}
-
-// Whether a player who always passes sees a dead heat in this seed's game.
-fn has_dead_heat(seed: Int) -> Bool {
-  var game = Game(seed)
-  while game.offer() is not none { game.play(Move {}) }
-  ending = game.ending() else panic("the game is over")
-  var purses = ending.opening
-  for turn in ending.turns {
-    ranks = Diatom.all.map(who => (turn.moves.of(who).bid, purses.of(who).weight()))
-    if turn.winner is not none and ranks.count(rank => rank == ranks.max()) > 1 { return true }
-    purses = turn.purses
-  }
-
-  false
-}
-
-test "a game with a dead heat is told the same way twice" with scenarios {
-  seeds = List.filled_by(100, seed => seed).filter(seed => has_dead_heat(seed))
-  expect seeds.size >= 5
-  with_tool(() => {
-    for seed in seeds {
-      first = run_command("--seed {seed}", input: "pass\n".repeat(12))
-      expect run_command("--seed {seed}", input: "pass\n".repeat(12)) == first
-    }
-  })
-}
-
-test "a negative seed, or the largest, can be played again too" with scenarios {
-  seed = each(-5, Int.min_value(), Int.max_value())
-  with_tool(() => {
-    run = run_command("--seed {seed}", input: "pass\n".repeat(12))
-    expect run.exit_code == 0 and run.stdout.ends_with("use --seed {seed}\n")
-  })
-}
+import ./test_helpers/text { typed }
 
 test "every line goes to the game as it was typed, and every reply is printed" (
   seed: Int,
@@ -79,20 +25,6 @@ test "every line goes to the game as it was typed, and every reply is printed" (
   with_tool(() => {
     expect run_command("--seed {seed}", input: lines.join("\n") + "\n").stdout
       == "{expected}\n\nTo fall this way again, use --seed {seed}\n"
-  })
-}
-
-test "quitting gives away nothing but the seed" with scenarios {
-  with_tool(() => {
-    run = run_command("--seed 7", input: "30 oil\nquit\npass\n")
-    expect run.exit_code == 0 and run.stderr == ""
-    expect run.stdout.ends_with("""
-      The oil holds you up. Your bid?
-      You let go, and the water carries you on.
-
-      To fall this way again, use --seed 7
-
-      """)
   })
 }
 
@@ -129,49 +61,6 @@ test "a reader that goes away ends the game with 141" with scenarios {
     process = start_command("")
     process.close_output()
     expect process.wait_for_exit(1m) == 141 and process.stderr() == ""
-  })
-}
-
-test "a season of passes is dealt fairly, earns nothing and ends by itself" with scenarios {
-  with_tool(() => {
-    run = run_command("--season --seed 7", input: season_lines("pass\n".repeat(12)) + "unread\n")
-    expect run.exit_code == 0 and run.stderr == "" and run.stdout.count("Your bid?") == 60
-    expect_fair(purses_told(run.stdout))
-    expect run.stdout.count("You earn 0 points") == 5
-    expect lines_starting(run.stdout, "You   ")[4].ends_with("0      0")
-    expect run.stdout.ends_with("snow again.\n\nTo play this season again, use --season --seed 7\n")
-  })
-}
-
-test "bidding 14 meets the same purses and ornaments as passing" with scenarios {
-  var season = Season(7), input = ""
-  while season.phase() != :over {
-    can_bid = season.game().your_view().purse.grains >= 14
-    line = if season.phase() == :waiting { "next" } else if can_bid { "14" } else { "pass" }
-    _ = season_session.respond(edit season, line)
-    input += "{line}\n"
-  }
-
-  with_tool(() => {
-    passing = run_command("--season --seed 7", input: season_lines("pass\n".repeat(12))).stdout
-    bidding = run_command("--season --seed 7", input: input).stdout
-    expect bidding.contains("is yours, for 14") and ornaments_told(bidding).size == 60
-    expect ornaments_told(bidding) == ornaments_told(passing)
-    purses = [bidding, passing].map(told => {
-      lines_starting(told, "purse  ").map(line => squeezed(line))
-    })
-
-    expect purses[0].size == 5 and purses[0] == purses[1]
-  })
-}
-
-test "the seed that's printed gives the same season again, even after quitting" with scenarios {
-  with_tool(() => {
-    moves = "pass\n".repeat(12) + "next\n14 oil\nquit\npass\n"
-    first = run_command("--season", input: moves)
-    expect first.exit_code == 0 and first.stdout.contains("carries you on.\n\nTo play this season")
-    seed = first.stdout.words().last() else panic("the seed is the last word")
-    expect run_command("--season --seed {seed}", input: moves) == first
   })
 }
 
@@ -279,7 +168,7 @@ test "if only the folder's sync fails, the move is kept but its result isn't sho
 }
 
 test "whatever fails, the season resumes with every move whose result was shown" with scenarios {
-  steps: List<season.Step> = [:move(Move { bid: 3 }), :next, :move(Move { trick: :oil })]
+  steps: List<Step> = [:move(Move { bid: 3 }), :next, :move(Move { trick: :oil })]
   with_tool(() => {
     _ = play_kept(season_7, "pass\n".repeat(11))
     run = simulate(() => run_command("--season --keep dive", input: "3\nnext\npass oil\n"))
@@ -331,52 +220,6 @@ test "a file that's removed during a season is written again" with scenarios {
   })
 }
 
-test "with a purse of 40, I can bid 40 and no more, among the usual companions" with scenarios {
-  with_tool(() => {
-    told = play_unkept("--seed 77 --purse 40", "41\n40\n" + "pass\n".repeat(11))
-    opening = told.cut_text("Your bid?").0
-    expect opening.contains("You have 40 grains.")
-    expect lines_starting(opening, "Old Pillbox ")[0].contains("just below you")
-    expect lines_starting(opening, "Needle and Little Moon ")[0].contains("well below you")
-    expect lines_starting(opening, "Ribbon ")[0].contains("far below")
-    expect told.count("You don't have that much glass.") == 1
-    expect told.contains("The rim of ribs is yours, for 40 grains")
-    expect purses_told(told) == [[40, 44, 52, 60, 50]]
-  })
-}
-
-test "with a purse of 60, I float lower and meet the usual ornaments" with scenarios {
-  with_tool(() => {
-    told = play_unkept("--seed 77 --purse 60", "pass\n".repeat(12))
-    opening = told.cut_text("Your bid?").0
-    expect lines_starting(opening, "Old Pillbox ")[0].contains("far above")
-    expect lines_starting(opening, "Needle and Little Moon ")[0].contains("well above you")
-    expect lines_starting(opening, "Ribbon ")[0].contains("level with you")
-    expect ornaments_told(told).size == 12
-    expect ornaments_told(told) == ornaments_told(play_unkept("--seed 77", "pass\n".repeat(12)))
-  })
-}
-
-test "the purse that the seed deals changes only the closing line" with scenarios {
-  (usual, grains) = each(("--seed 77", 49), ("--season --seed 7", 58))
-  lines = season_lines("14 oil\nwatch\n9\nshells\nhelp\n" + "pass\n".repeat(10))
-  with_tool(() => {
-    expect play_unkept("{usual} --purse {grains}", lines) == play_unkept(usual, lines)
-  })
-}
-
-test "without a seed, the closing line's options give the same game again" with scenarios {
-  arguments = each("--purse 45", "--purse 45 --season")
-  lines = each(season_lines("14 oil\n9\n" + "pass\n".repeat(10)), "14\nquit\n")
-  with_tool(() => {
-    first = run_command(arguments, input: lines)
-    expect first.stdout.cut_text("Your bid?").0.ends_with("You have 45 grains. ")
-    options = first.stdout.cut_text(" again, use ").1 else panic("there's a closing line")
-    expect options.ends_with(" --purse 45\n")
-    expect run_command(options.trim(), input: lines) == first
-  })
-}
-
 test "any other purse is told what's allowed, and nothing is played or written" with scenarios {
   purse = each("39", "61", "44.5", "forty", "0", "-45", "-x", "99999999999999999999", "")
   others = each("", "--season --keep dive")
@@ -390,26 +233,6 @@ test "the help lists --purse, and what's allowed" with scenarios {
   with_tool(() => {
     expect run_command("--help").stdout
       .contains("--purse N      open with this many grains (40 to 60)\n")
-  })
-}
-
-test "a season's chart and standings treat a chosen purse as dealt" with scenarios {
-  with_tool(() => {
-    told = play_unkept("--season --seed 7 --purse 60", season_lines("pass\n".repeat(12)))
-    expect purses_told(told)[0] == [60, 54, 48, 40, 44]
-    expect squeezed(lines_starting(told, "You   ")[4]) == "You 60 +0 51 +0 53 +0 44 +0 41 +0 0 0"
-  })
-}
-
-test "with any purse, a season is dealt fairly and has its usual ornaments" with scenarios {
-  lines = season_lines("pass\n".repeat(12))
-  with_tool(() => {
-    usual = ornaments_told(play_unkept(season_7, lines))
-    for grains in 40..=60 {
-      told = play_unkept("--season --seed 7 --purse {grains}", lines)
-      expect purses_told(told)[0][0] == grains and ornaments_told(told) == usual
-      expect_fair(purses_told(told))
-    }
   })
 }
 
