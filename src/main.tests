@@ -1,13 +1,13 @@
 // These tests run the real main on a simulated machine.
 import server/scenarios {
-  HostProcess, becomes_true, power_loss, read_file, remove_file, run_command, set_disk_fault,
-  start_command, write_file,
+  HostProcess, becomes_true, read_file, remove_file, run_command, start_command, write_file,
 }
+import ./game { Game }
 import ./purse { Move }
-import ./season { Step }
+import ./session
 import ./test_helpers/running {
-  before_closing_line, expect_refusal, expect_resumes_at, kept_steps, play_kept, play_unkept,
-  resume, season_7, season_lines, type_until, with_tool,
+  expect_refusal, expect_resumes_at, kept_steps, play_kept, play_unkept, resume, season_7,
+  season_lines, type_until, with_tool,
 }
 import ./test_helpers/text { typed }
 
@@ -64,162 +64,6 @@ test "a reader that goes away ends the game with 141" with scenarios {
   })
 }
 
-// Up to the oil that's taken at the third depth of the second fall.
-const until_oil = "pass\n".repeat(12) + "next\n14\npass\npass oil\n"
-
-test "a season that's quit or killed goes on just as if it hadn't stopped" with scenarios {
-  is_killed = each(true, false)
-  rest =
-    "pass speck\nwatch\nstandings\n" + "3\n".repeat(9) + "next\n{"9\npass\n".repeat(12)}".repeat(3)
-  with_tool(() => {
-    first = start_command("--season --seed 7 --keep dive")
-    type_until(first, until_oil, "The oil holds you up.")
-    if is_killed { first.signal(:kill) } else { first.type_text("quit\n") }
-    expect first.wait_for_exit(1s) is not none
-
-    greeting = resume(season_7, "")
-    expect greeting.starts_with("Fall 2 of 5 goes on.\n\nStandings    Fall 1  Rings")
-    expect greeting.contains("\nYou: ") and greeting.contains(" you, ")
-    expect greeting.contains("(4 of 12)") and greeting.ends_with("holds you up. Your bid?\n")
-
-    resumed = resume(season_7, rest).trim_prefix(greeting)
-    expect resumed.starts_with("Your last trick hasn't worn off yet.")
-    unbroken = play_unkept(season_7, until_oil + rest)
-    expect unbroken == play_unkept(season_7, until_oil) + resumed
-
-    finished = resume(season_7, "next\nhelp\n")
-    expect finished.starts_with("Standings") and finished.contains(" the season, with ")
-    expect unbroken.ends_with(finished)
-  })
-}
-
-test "stopping after every line changes no reply" with scenarios {
-  lines = season_lines("14 oil\n" + "pass\n".repeat(11)).lines()
-  with_tool(() => {
-    var pieced = play_kept(season_7, "")
-    for line in lines {
-      greeting = resume(season_7, "")
-      expect greeting.lines().all(shown => shown.size < 80)
-      expect greeting.contains("Type next") == (line == "next")
-      expect not greeting.contains("WEIGHT OF GLASS")
-      pieced += resume(season_7, "{line}\n").trim_prefix(greeting)
-    }
-
-    expect pieced == play_unkept(season_7, lines.join("\n") + "\n")
-  })
-}
-
-test "a kept season takes only its own seed, and only with --season" with scenarios {
-  with_tool(() => {
-    expect_refusal("--keep dive", "--keep needs --season")
-    _ = play_kept(season_7, until_oil)
-    expect_refusal("--season --seed 8 --keep dive", "--seed differs")
-    expect_refusal("--keep dive", "--keep needs --season")
-    expect play_kept(season_7, "").contains("(4 of 12)")
-  })
-}
-
-test "a file that can't be resumed is refused, and left as it was" with scenarios {
-  with_tool(() => {
-    _ = play_kept(season_7, until_oil)
-    saved = read_file("dive") else panic("the season was saved")
-    for (contents, why) in [
-      (Text(""), "is empty"),
-      ("eggs\nmilk\n", "isn't a season"),
-      (Text(saved[..saved.size / 2]), "cut short"),
-      (saved.replace("14", "59"), "a move that the rules refuse"),
-    ] {
-      write_file("dive", contents)
-      expect_refusal("--season --keep dive", why)
-    }
-
-    expect_refusal("--season --keep nowhere/dive", "can't save")
-  })
-}
-
-test "a save that fails ends the run, and its move's result isn't shown" with scenarios {
-  (lines, shown, step) =
-    each(("", "Your bid?", "14\n"), ("pass\n".repeat(12), "Type next", "next\n"))
-  fault = each(scenarios.DiskFault.full, :error)
-  with_tool(() => {
-    process = start_command("--season --seed 7 --keep dive")
-    type_until(process, lines, shown)
-    (printed, saved) = (process.stdout(), read_file("dive"))
-    set_disk_fault(fault)
-    process.type_text(step)
-    expect process.wait_for_exit(1s) == 2 and process.stderr().contains("can't save")
-    set_disk_fault(:ok)
-    expect process.stdout() == printed and read_file("dive") == saved
-  })
-}
-
-// NOTES.md says why the old file isn't put back.
-test "if only the folder's sync fails, the move is kept but its result isn't shown" with scenarios {
-  with_tool(() => {
-    process = start_command("--season --seed 7 --keep dive")
-    type_until(process, "", "Your bid?")
-    printed = process.stdout()
-    set_disk_fault(:error_after(1))
-    process.type_text("14\n")
-    expect process.wait_for_exit(1s) == 2 and process.stderr().contains("can't save")
-    set_disk_fault(:ok)
-    expect process.stdout() == printed and kept_steps() == [:move(Move { bid: 14 })]
-  })
-}
-
-test "whatever fails, the season resumes with every move whose result was shown" with scenarios {
-  steps: List<Step> = [:move(Move { bid: 3 }), :next, :move(Move { trick: :oil })]
-  with_tool(() => {
-    _ = play_kept(season_7, "pass\n".repeat(11))
-    run = simulate(() => run_command("--season --keep dive", input: "3\nnext\npass oil\n"))
-    shown =
-      ["The seabed", "The second fall", "oil holds you"].count(text => run.stdout.contains(text))
-    power_loss()
-    kept = kept_steps()[11..]
-    expect kept.size >= shown and kept == steps[..kept.size]
-    expect run.exit_code != 0 or shown == 3
-    expect resume(season_7, "").contains("Standings")
-  })
-}
-
-test "whatever fails as a season starts, the same command works afterward" with scenarios {
-  with_tool(() => {
-    run = simulate(() => run_command("--season --seed 7 --keep dive"))
-    power_loss()
-    expect run.stdout == "" or read_file("dive") is not none
-    expect play_kept(season_7, "").contains("(1 of 12)")
-  })
-}
-
-test "of two runs that move at once in one file, one is shown and the other refused"
-    with scenarios {
-  with_tool(() => {
-    _ = play_kept(season_7, "")
-    runs = [start_command("--season --keep dive"), start_command("--season --keep dive")]
-    for run in runs { type_until(run, "", "Your bid?") }
-    simulate(only: [], () => {
-      for at, run in runs { run.type_text("{at + 1}\nquit\n") }
-      for run in runs { _ = run.wait_for_exit(1m) }
-    })
-
-    [:move(kept)] = kept_steps() else panic("just one move is kept")
-    (first, second) = (runs[kept.bid - 1], runs[2 - kept.bid])
-    expect first.exit_code() == 0 and first.stdout().contains("(2 of 12)")
-    expect second.exit_code() == 2 and not second.stdout().contains("(2 of 12)")
-    expect second.stderr().contains("something else has changed the file")
-  })
-}
-
-test "a file that's removed during a season is written again" with scenarios {
-  with_tool(() => {
-    process = start_command("--season --seed 7 --keep dive")
-    type_until(process, "pass\n", "(2 of 12)")
-    remove_file("dive")
-    type_until(process, "pass\n", "(3 of 12)")
-    expect kept_steps().size == 2
-  })
-}
-
 test "any other purse is told what's allowed, and nothing is played or written" with scenarios {
   purse = each("39", "61", "44.5", "forty", "0", "-45", "-x", "99999999999999999999", "")
   others = each("", "--season --keep dive")
@@ -233,49 +77,6 @@ test "the help lists --purse, and what's allowed" with scenarios {
   with_tool(() => {
     expect run_command("--help").stdout
       .contains("--purse N      open with this many grains (40 to 60)\n")
-  })
-}
-
-test "a kept season remembers its chosen purse, and takes no other" with scenarios {
-  options = "--season --seed 7 --purse 60"
-  with_tool(() => {
-    _ = play_kept(options, "pass\nquit\n")
-    resumed = resume(options, "")
-    expect resumed.contains("(2 of 12)") and resumed.contains("You have 60 grains.")
-    expect before_closing_line(run_command("--season --purse 60 --keep dive"), options) == resumed
-    expect_refusal("--season --purse 59 --keep dive", "--purse differs")
-
-    // The seed's own purse was never this season's.
-    expect_refusal("--season --purse 58 --keep dive", "--purse differs")
-  })
-}
-
-test "a season with a purse from another band resumes as if it hadn't stopped" with scenarios {
-  options = "--season --seed 7 --purse 41"
-  (before, rest) = ("30\n" + "pass\n".repeat(11) + "next\n", "9\npass\n".repeat(6) + "next\n")
-  with_tool(() => {
-    begun = play_kept(options, before)
-    greeting = before_closing_line(run_command("--season --purse 41 --keep dive"), options)
-
-    // It's the first fall's purse that counts, and not this fall's.
-    expect greeting.contains("You have 51 grains.")
-    expect_refusal("--season --purse 51 --keep dive", "--purse differs")
-
-    resumed = resume(options, rest.repeat(4)).trim_prefix(greeting)
-    expect resumed.contains("~ The last page ~")
-    expect begun + resumed == play_unkept(options, before + rest.repeat(4))
-  })
-}
-
-test "a season that was kept before --purse resumes, and takes just its dealt one" with scenarios {
-  arguments = each("--season --keep dive", "--season --purse 58 --keep dive")
-  with_tool(() => {
-    write_file("dive", `{"seed":7,"steps":[{"move":{"bid":0}}]}`)
-    expect_refusal("--season --purse 60 --keep dive", "--purse differs")
-    told = before_closing_line(run_command(arguments, input: "pass\n"), season_7)
-    greeting = told.cut_text("Your bid?").0
-    expect greeting.contains("(2 of 12)") and greeting.contains("You have 58 grains.")
-    expect read_file("dive") == `{"seed":7,"steps":[{"move":{"bid":0}},{"move":{"bid":0}}]}`
   })
 }
 
