@@ -18,6 +18,20 @@ test "any other purse is told what's allowed, and nothing is played or written" 
   })
 }
 
+test "a wrong seed isn't blamed on the purse" with scenarios {
+  with_tool(() => {
+    run = run_command("--purse 45 --seed deep")
+    expect run.exit_code == 2 and run.stderr.contains("--seed has to be an integer")
+    expect run.stdout == "" and not run.stderr.contains("--purse")
+  })
+}
+
+test "a purse can be joined to its option by =" with scenarios {
+  with_tool(() => {
+    expect run_command("--seed 7 --purse=45") == run_command("--seed 7 --purse 45")
+  })
+}
+
 test "the help lists --purse, and what's allowed" with scenarios {
   with_tool(() => {
     expect run_command("--help").stdout

@@ -1,7 +1,7 @@
 // Leaving by Ctrl-C. test/leaving.py also tries it at a real terminal.
 import server/scenarios { HostProcess, read_file, remove_file, run_command, start_command }
 import ../purse { Move }
-import ../test_helpers/running { expect_resumes_at, kept_steps, type_until, with_tool }
+import ../test_helpers/running { expect_resumes_at, kept_steps, play_kept, type_until, with_tool }
 
 // Presses Ctrl-C, and returns all that the game printed before it ended as interrupted.
 fn interrupt(process: HostProcess) -> Text {
@@ -29,6 +29,20 @@ test "Ctrl-C drops a half-typed bid, and says nothing of it" with scenarios {
     printed = process.stdout()
     expect interrupt(process) == "{printed}\nTo play this season again, use --season --seed 7\n"
     expect_resumes_at(2)
+  })
+}
+
+test "Ctrl-C in a resumed season gives its first options, and saves nothing" with scenarios {
+  options = "--season --seed 7 --purse 41"
+  with_tool(() => {
+    _ = play_kept(options, "pass\n".repeat(12))
+    saved = read_file("dive")
+    process = start_command("--season --keep dive")
+    type_until(process, "", "Type next when you are ready to fall again.")
+    told = interrupt(process)
+    expect told.starts_with("Fall 1 of 5 has ended")
+    expect told.ends_with("\nTo play this season again, use {options}\n")
+    expect read_file("dive") == saved
   })
 }
 

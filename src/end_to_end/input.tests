@@ -4,7 +4,7 @@ import ../game { Game }
 import ../purse { Move }
 import ../session
 import ../test_helpers/running {
-  expect_resumes_at, play_kept, play_unkept, resume, season_7, with_tool,
+  expect_resumes_at, play_kept, play_unkept, resume, season_7, season_lines, with_tool,
 }
 import ../test_helpers/text { typed }
 
@@ -87,6 +87,26 @@ test "next with no line end doesn't begin another fall" with scenarios {
     told = play_kept(season_7, "pass\n".repeat(12) + "next")
     expect told.ends_with("ready to fall again.\n\n{unplayed}")
     expect resume(season_7, "").starts_with("Fall 1 of 5 has ended")
+  })
+}
+
+test "quit with no line end is unfinished like any other line" with scenarios {
+  with_tool(() => {
+    told = play_unkept("--seed 7", "quit")
+    expect told.ends_with("speck.)\n\n{unplayed}") and not told.contains("You let go")
+  })
+}
+
+test "once the game is over, nothing is said of an unfinished line" with scenarios {
+  fall = "pass\n".repeat(12)
+  (options, lines): (Str, Text) = each(
+    ("--seed 7", fall),
+    (season_7, season_lines(fall)),
+    ("--seed 7", Text("quit\n")),
+    (season_7, Text("quit\n")),
+  )
+  with_tool(() => {
+    expect play_unkept(options, lines + "41") == play_unkept(options, lines)
   })
 }
 

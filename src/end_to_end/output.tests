@@ -1,7 +1,9 @@
 // What happens when the game's output can't be written.
-import server/scenarios { remove_file, run_command, start_command, write_file }
+import server/scenarios { read_file, remove_file, run_command, start_command, write_file }
 import ../main
-import ../test_helpers/running { expect_resumes_at, kept_steps, season_lines, with_tool }
+import ../test_helpers/running {
+  expect_resumes_at, kept_steps, play_kept, season_7, season_lines, with_tool,
+}
 
 // An output that takes just so many more prints, as a disk that's filling up does.
 shared type FillingOutput { room: Int, written: List<u8> = [] }
@@ -73,6 +75,15 @@ test "a move whose result can't be written stays saved, and is the last" with sc
     expect_resumes_at(3)
     expect run.stdout.contains("(2 of 12)") and not run.stdout.contains("(3 of 12)")
     expect_unwritten(run)
+  })
+}
+
+test "a finished season that can't be shown says so, and is left as it was" with scenarios {
+  with_filling_output(() => {
+    _ = play_kept(season_7, season_lines("pass\n".repeat(12)))
+    saved = read_file("dive")
+    expect_unwritten(run_command("ROOM=0 --season --keep dive"))
+    expect read_file("dive") == saved
   })
 }
 

@@ -92,6 +92,19 @@ test "a kept season remembers its chosen purse, and takes no other" with scenari
   })
 }
 
+test "if the seed and the purse both differ, only the seed is reported" with scenarios {
+  with_tool(() => {
+    _ = play_kept("--season --seed 7 --purse 41", "pass\n".repeat(12))
+    saved = read_file("dive")
+    expect run_command("--season --seed 8 --purse 50 --keep dive") == scenarios.CommandResult {
+      exit_code: 2,
+      stderr: "glass: can't resume: --seed differs from the file's seed\n",
+    }
+
+    expect read_file("dive") == saved
+  })
+}
+
 test "a season with a purse from another band resumes as if it hadn't stopped" with scenarios {
   options = "--season --seed 7 --purse 41"
   (before, rest) = ("30\n" + "pass\n".repeat(11) + "next\n", "9\npass\n".repeat(6) + "next\n")

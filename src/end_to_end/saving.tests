@@ -1,10 +1,21 @@
-// Saving a kept season when the disk fails, or something else touches the file.
+// What a kept season saves, even when the disk fails or something else touches the file.
 import server/scenarios {
   power_loss, read_file, remove_file, run_command, set_disk_fault, start_command,
 }
 import ../purse { Move }
 import ../season { Step }
 import ../test_helpers/running { kept_steps, play_kept, resume, season_7, type_until, with_tool }
+
+test "only a move that's played is saved, however it was typed" with scenarios {
+  lines = "watch\nstandings\n59\nnext\noil\nBid 014 OIL\npass speck\nquit\n"
+  with_tool(() => {
+    expect play_kept(season_7, lines).ends_with(
+      "\nYou have 44 grains. The oil holds you up. Your bid?\n"
+        + "You let go, and the water carries you on.\n"
+    )
+    expect read_file("dive") == `{"seed":7,"steps":[{"move":{"bid":14,"trick":"oil"}}]}`
+  })
+}
 
 test "a save that fails ends the run, and its move's result isn't shown" with scenarios {
   (lines, shown, step) =

@@ -3,7 +3,8 @@ import server/scenarios { run_command }
 import ../diatoms { Diatom }
 import ../game { Game }
 import ../purse { Move }
-import ../test_helpers/running { with_tool }
+import ../test_helpers/running { play_unkept, with_tool }
+import ../test_helpers/text { lines_starting }
 
 test "a whole game runs from the surface to the microscope" with scenarios {
   with_tool(() => {
@@ -69,5 +70,13 @@ test "quitting gives away nothing but the seed" with scenarios {
       To fall this way again, use --seed 7
 
       """)
+  })
+}
+
+test "help lists none of a season's commands" with scenarios {
+  with_tool(() => {
+    help = play_unkept("--seed 7", "help\n").trim_prefix(play_unkept("--seed 7", ""))
+    expect lines_starting(help, "watch ").size == 1
+    expect lines_starting(help, "next ").is_empty() and not help.contains("standings")
   })
 }

@@ -3,7 +3,7 @@ import server/scenarios { run_command }
 import ../season { Season }
 import ../season_session
 import ../test_helpers/fairness { expect_fair }
-import ../test_helpers/running { season_lines, with_tool }
+import ../test_helpers/running { play_unkept, season_7, season_lines, with_tool }
 import ../test_helpers/text { lines_starting, ornaments_told, purses_told, squeezed }
 
 test "a season of passes is dealt fairly, earns nothing and ends by itself" with scenarios {
@@ -46,5 +46,17 @@ test "the seed that's printed gives the same season again, even after quitting" 
     expect first.exit_code == 0 and first.stdout.contains("carries you on.\n\nTo play this season")
     seed = first.stdout.words().last() else panic("the seed is the last word")
     expect run_command("--season --seed {seed}", input: moves) == first
+  })
+}
+
+test "between falls, help lists the season's commands and quit lets go" with scenarios {
+  fall = "pass\n".repeat(12)
+  with_tool(() => {
+    told = play_unkept(season_7, fall)
+    help = play_unkept(season_7, fall + "help\n").trim_prefix(told)
+    expect lines_starting(help, "standings ").size == 1 and lines_starting(help, "next ").size == 1
+    expect help.ends_with("\nType next when you are ready to fall again.\n")
+    expect play_unkept(season_7, fall + "quit\n")
+      == "{told}You let go, and the water carries you on.\n"
   })
 }
