@@ -130,7 +130,7 @@ fn walls(grains: Int) -> Text {
   }
 }
 
-fn verdict(shells: Each<Shell>, slide: Fall = 0) -> Text {
+fn verdict(shells: Each<Shell>, slide: Fall) -> Text {
   chosen = Diatom.all.filter(who => is_chosen(shells, who))
   numbers = listed(chosen.map(who => "No. {Int(who) + 1}"))
   farewell = farewells(chosen.has(:you))[slide]

@@ -20,18 +20,18 @@ test "each kind of shell is described" {
 }
 
 test "the verdict names the finest set" {
-  expect verdict(Each { ..bare, you: pair })
+  expect verdict(Each { ..bare, you: pair }, slide: 0)
     == "One matching set is finer than all the others. "
       + "She draws a ring of ink around No. 1: you. After all that dark, you are full of light."
 }
 
 test "the verdict says how a tie was broken" {
   adorned = Shell { ornaments: pair.ornaments + [fan_of_ribs], grains: 0 }
-  expect verdict(Each { ..bare, you: pair, moon: adorned })
+  expect verdict(Each { ..bare, you: pair, moon: adorned }, slide: 0)
     .contains("with more ornaments. She draws a ring of ink around No. 5: Little Moon. But")
-  expect verdict(Each { ..bare, you: pair, needle: Shell { ..pair, grains: 2 } })
+  expect verdict(Each { ..bare, you: pair, needle: Shell { ..pair, grains: 2 } }, slide: 0)
     .contains("with more glass. She draws a ring of ink around No. 3: Needle. But")
-  expect verdict(Each { ..bare, you: pair, ribbon: pair })
+  expect verdict(Each { ..bare, you: pair, ribbon: pair }, slide: 0)
     .contains("just one. She draws a ring of ink around No. 1 and No. 4: you and Ribbon. After")
 }
 
@@ -45,7 +45,7 @@ test "a shell with a smaller set plays no part in a tie, however many ornaments 
   adorned = Shell { ornaments: pair.ornaments + [fan_of_ribs], grains: 0 }
   odd = Shell { ornaments: [fan_of_ribs, rim_of_beads, star_of_pores], grains: 9 }
 
-  expect verdict(Each { ..bare, you: pair, needle: odd, moon: adorned })
+  expect verdict(Each { ..bare, you: pair, needle: odd, moon: adorned }, slide: 0)
     .contains("with more ornaments.")
 }
 

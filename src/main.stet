@@ -10,7 +10,9 @@ import ./dialogue { Unwritten, show }
 import ./game { Game }
 import ./keeping { SeasonFile, Trouble }
 import ./saves { Flaw }
+import ./scenes
 import ./season { Season }
+import ./season_scenes
 import ./season_session
 import ./session
 
@@ -44,7 +46,7 @@ fn deal_options(seed: Int, purse: OpeningGrains?) -> Text {
 fn converse(seed: Int, purse: OpeningGrains?) {
   dialogue.closing_with("To fall this way again, use {deal_options(seed, purse)}", () => {
     var game = Game(seed, purse), input = io.stdin()
-    show(session.opening(game))
+    show(scenes.opening(game))
     while dialogue.read_line(edit input) is some(line) {
       reply = session.respond(edit game, line)
       show(reply.text)
@@ -66,12 +68,12 @@ fn open_season(seed: Int?, purse: OpeningGrains?, edit file: SeasonFile?) -> (Se
   if edit file is some(kept) and kept.load() is some(season) {
     if seed is not none and seed != season.seed { fail WrongSeed {} }
     if purse is some(grains) and grains != season.first_purse() { fail WrongPurse {} }
-    return (season, season_session.resumption(season))
+    return (season, season_scenes.resumption(season))
   }
 
   season = Season(seed else Random.below(fresh_seeds), purse)
   if edit file is some(kept) { kept.save(season) }
-  (season, season_session.opening(season))
+  (season, season_scenes.opening(season))
 }
 
 fn answer(edit season: Season, edit file: SeasonFile?, line: Str) -> session.Reply {

@@ -1,53 +1,14 @@
 // The conversation over a season. Each fall is told as session.stet tells a single one.
-import ./bands { fall_count }
 import ./charts
 import ./commands
 import ./purse { Refusal }
 import ./saves { is_replayable }
 import ./season { OutOfTurn, Season, Step }
+import ./scenes
+import ./season_scenes
 import ./session { Reply }
 import ./standings
 import ./story
-import ./wording { wrapped }
-
-const rules = "A season is five falls, and nothing that you carry outlasts one. Purses come in "
-  + "five bands: 40 to 43, 44 to 47, 48 to 52, 53 to 56, and 57 to 60 grains. Each fall deals one "
-  + "purse from each band, and each of you gets each band once in the season.\n\n"
-  + "A chosen shell earns a ring, worth 5 points, even if it's shared. Everyone also earns 1 point "
-  + "for each companion outdone: one who began that fall richer, and ended with a worse shell. "
-  + "The most points wins the season, then the most rings, and those still equal share it."
-
-const more_commands = """
-  standings  see the purses and points of each finished fall
-  next       begin another fall, once this one has ended
-  """
-
-const beginnings: [Str; fall_count] = [
-  "~ The first fall of five ~\nIt is spring at the top of the sea.",
-  "~ The second fall of five ~\nAnother spring, another bloom, and five who seem to have met.",
-  "~ The third fall of five ~\nA storm has stirred the sea, and you are all new again.",
-  "~ The fourth fall of five ~\nThe ice goes out late this year. You know these faces.",
-  "~ The last fall of five ~\nOne more spring. Nobody says so, but you all linger a little.",
-]
-
-pub fn opening(season: Season) -> Text {
-  "{wrapped(session.introduction)}\n\n{wrapped(rules)}\n"
-    + "Type standings at any time to see the points.\n\n{beginning(season)}"
-}
-
-// What is shown in place of the opening, when a kept season is taken up again.
-pub fn resumption(season: Season) -> Text {
-  scores = season.scores()
-  chart = standings.chart(scores)
-  if season.phase() == :over { return "{chart}\n\n{standings.closing_scene(scores)}" }
-
-  seen = season.game().your_view()
-  is_falling = season.phase() == :falling
-  moment = if is_falling { "goes on" } else { "has ended, and this is how it left you" }
-  "Fall {season.current + 1} of {fall_count} {moment}.\n\n{chart}\n\n{charts.shells(seen)}\n\n"
-    + "{story.positions(seen.latest(), none, seen.sales.size)}\n\n"
-    + if is_falling { session.next_scene(season.game()) } else { prompt(season) }
-}
 
 pub fn respond(edit season: Season, line: Str) -> Reply {
   require season.phase() != :over
@@ -77,7 +38,7 @@ pub fn respond(edit season: Season, line: Str) -> Reply {
     :standings => ask_again(season, "\n{standings.chart(season.scores())}\n")
     :shells => ask_again(season, "\n{charts.shells(season.game().your_view())}\n")
     :watch => ask_again(season, "\n{charts.sightings(season.game().your_view())}\n")
-    :help => ask_again(season, "\n{session.help}\n\n{wrapped(rules)}\n\n{more_commands}\n")
+    :help => ask_again(season, "\n{season_scenes.help()}\n")
     :quit => Reply { text: session.letting_go, is_finished: true }
   }
 }
@@ -94,24 +55,19 @@ fn play(edit season: Season, step: Step) -> Reply {
     })
   }
 
-  if step == :next { return Reply { text: "\n{beginning(season)}" } }
-  scene = session.after_auction(before, season.game(), season.current)
-  if season.phase() == :falling { return Reply { text: scene } }
-  Reply { text: "{scene}\n\n{reckoning(season)}", is_finished: season.phase() == :over }
-}
+  if step == :next {
+    return Reply { text: "\n{season_scenes.first_scene(season)}" }
+  }
 
-fn beginning(season: Season) -> Text {
-  positions = story.positions(season.game().your_view().opening, none, 0)
-  "{beginnings[season.current]}\n\n{positions}\n\n{session.next_scene(season.game())}"
-}
+  aftermath = story.aftermath(before, season.game().your_view())
+  is_falling = season.phase() == :falling
+  scene = if is_falling {
+    scenes.next_offer(season.game())
+  } else {
+    season_scenes.last_scene(season)
+  }
 
-// What follows the microscope.
-fn reckoning(season: Season) -> Text {
-  require season.phase() != :falling
-
-  scores = season.scores()
-  after = if season.phase() == :over { standings.closing_scene(scores) } else { prompt(season) }
-  "{standings.earnings(scores[season.current])}\n\n{standings.chart(scores)}\n\n{after}"
+  Reply { text: "\n{aftermath}\n\n{scene}", is_finished: season.phase() == :over }
 }
 
 fn ask_again(season: Season, message: Str) -> Reply {
@@ -120,7 +76,7 @@ fn ask_again(season: Season, message: Str) -> Reply {
 
 fn prompt(season: Season) -> Text {
   if season.phase() == :falling { return story.prompt(season.game().your_view().purse) }
-  "Type next when you are ready to fall again."
+  season_scenes.prompt_for_next
 }
 
 // Whether the player knows the same about the fall that each of two seasons is in.

@@ -62,13 +62,13 @@ test "a slip or a refused move in a fall is answered as it is in a single one" {
 
 test "the introduction and help explain the deal and the points" {
   var season = Season(7)
-  told = each(opening(season), say(edit season, "help")).replace("\n", " ")
+  told = each(season_scenes.opening(season), say(edit season, "help")).replace("\n", " ")
   expect told.contains("40 to 43, 44 to 47, 48 to 52, 53 to 56, and 57 to 60")
   expect told.contains("worth 5 points") and told.contains("earns 1 point")
 }
 
 test "any season is told to its end in lines that fit a terminal" (seed: Int, moves: [Move; 60]) {
-  var season = Season(seed), text = opening(season), at = 0
+  var season = Season(seed), text = season_scenes.opening(season), at = 0
   while season.phase() != :over {
     if season.phase() == :waiting {
       for line in ["help", "standings", "shells", "watch", "14", "next"] {

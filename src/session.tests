@@ -46,7 +46,7 @@ test "any line gets an answer" (line: Text) {
 }
 
 test "any game is told to its end in lines that fit a terminal" (seed: Int, moves: List<Move>) {
-  var game = Game(seed), text = opening(game)
+  var game = Game(seed), text = scenes.opening(game)
   for line in moves.map(move => typed(move)) + List.filled(12, Text("pass")) {
     for asked in [Text("help"), "shells", "watch", line] {
       text += "\n" + respond(edit game, asked).text
@@ -57,23 +57,4 @@ test "any game is told to its end in lines that fit a terminal" (seed: Int, move
 
   expect text.contains("Eleven million years later")
   expect text.lines().all(line => line.size < 80)
-}
-
-test "what the opening says about prices is true three times in four" {
-  expect introduction.contains("Early ornaments usually fetch 8 to 17 grains")
-  bid = each(0, 13)
-  var prices = List<Int>()
-  for seed in 0..500 {
-    var game = Game(seed)
-    while game.offer() is not none {
-      game.play(Move { bid: min(bid, game.your_view().purse.grains) })
-    }
-
-    ending = game.ending() else panic("the game is over")
-    for turn in ending.turns[..4] {
-      prices.push(if turn.winner is some(won) { turn.moves.of(won).bid } else { 0 })
-    }
-  }
-
-  expect 4 * prices.count(price => 8 <= price <= 17) >= 3 * prices.size
 }

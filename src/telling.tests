@@ -6,6 +6,7 @@ import ./diatoms { Diatom }
 import ./game { Game }
 import ./ornaments { Ornament, Shape, Stuff }
 import ./purse { Move, Trick }
+import ./scenes
 import ./session
 import ./test_helpers/text { squeezed, typed }
 
@@ -17,7 +18,7 @@ data Transcript { scenes: List<Text>, watches: List<Text>, shells: List<Text>, e
 
 fn transcript(seed: Int) -> Transcript {
   var game = Game(seed), rng = random.stream(seed, 1)
-  var scenes: List<Text> = [session.opening(game)], watches = List<Text>(), shells = List<Text>()
+  var scenes: List<Text> = [scenes.opening(game)], watches = List<Text>(), shells = List<Text>()
   while game.offer() is not none {
     watches.push(session.respond(edit game, "watch").text)
     shells.push(session.respond(edit game, "shells").text)
