@@ -8,8 +8,8 @@ import tasks
 import ./descent { OpeningGrains }
 import ./dialogue { Unwritten, show }
 import ./game { Game }
-import ./keeping { SeasonFile, Trouble }
-import ./saves { Flaw }
+import ./keeping { CantSave, SeasonFile }
+import ./saves { CantResume }
 import ./scenes
 import ./season { Season }
 import ./season_scenes
@@ -55,9 +55,6 @@ fn converse(seed: Int, purse: OpeningGrains?) {
   })
 }
 
-data WrongSeed {}
-data WrongPurse {}
-
 // Resumes the file's season, or else starts a new one. Returns it with its first scene.
 fn open_season(seed: Int?, purse: OpeningGrains?, edit file: SeasonFile?) -> (Season, Text) {
   claim if succeeds { saves.is_replayable(result.0) }
@@ -66,8 +63,8 @@ fn open_season(seed: Int?, purse: OpeningGrains?, edit file: SeasonFile?) -> (Se
   claim if succeeds and purse is some(grains) { result.0.first_purse() == grains }
 
   if edit file is some(kept) and kept.load() is some(season) {
-    if seed is not none and seed != season.seed { fail WrongSeed {} }
-    if purse is some(grains) and grains != season.first_purse() { fail WrongPurse {} }
+    if seed is not none and seed != season.seed { fail CantResume.other_seed }
+    if purse is some(grains) and grains != season.first_purse() { fail CantResume.other_purse }
     return (season, season_scenes.resumption(season))
   }
 
@@ -140,7 +137,7 @@ fn play(options: Options) {
 fn run(options: Options) -> u8 {
   play(options) catch e {
     // Ctrl-C came while the season's file was being opened, so there's nothing wrong with it.
-    if e is Trouble(_) and tasks.is_canceled() { return 130 }
+    if e is CantResume(:unreadable(_)) | CantSave(_) and tasks.is_canceled() { return 130 }
 
     if e is Unwritten { reason: :closed } {
       // Nobody is reading any more, so the program ends quietly, as any other would.
@@ -151,12 +148,8 @@ fn run(options: Options) -> u8 {
     return io.report(2, match e {
       io.Error(input) => "glass: {input}"
       Unwritten(output) => "glass: can't write its output: {output.reason}"
-      Flaw(flaw) => "glass: can't resume: {flaw.message}"
-      WrongSeed(_) => "glass: can't resume: --seed differs from the file's seed"
-      WrongPurse(_) => "glass: can't resume: --purse differs from your first purse in the file"
-      Trouble(:unreadable(why)) => "glass: can't resume: {why}"
-      Trouble(:unsaved(why)) => "glass: can't save: {why}"
-      Trouble(:changed_meanwhile) => "glass: can't save: something else has changed the file"
+      CantResume(why) => "glass: can't resume: {why.message()}"
+      CantSave(why) => "glass: can't save: {why.message()}"
     })
   }
 

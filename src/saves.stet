@@ -1,5 +1,6 @@
 // A season is saved as its seed, any chosen purse and its steps, and restored by playing them
 // again. So a file can't hold a position that the rules wouldn't reach.
+import io
 import json { Json }
 import ./descent { OpeningGrains }
 import ./season { Season, Step }
@@ -8,10 +9,24 @@ data Saved { seed: Int, purse: OpeningGrains? = none, steps: List<Step> }
 
 Saved is Json { is_saved = true }
 
-pub table Flaw | message: LogLine {
-  empty        | "the file is empty"
-  not_a_season | "the file is cut short, or isn't a season"
-  refused_step | "the file holds a move that the rules refuse"
+// Every reason for refusing to resume a file.
+pub type CantResume =
+  | unreadable(io.Error)
+  | empty
+  | not_a_season
+  | refused_step
+  | other_seed
+  | other_purse
+
+pub fn CantResume.message(self) -> LogLine {
+  match self {
+    :unreadable(why) => "{why}"
+    :empty => "the file is empty"
+    :not_a_season => "the file is cut short, or isn't a season"
+    :refused_step => "the file holds a move that the rules refuse"
+    :other_seed => "--seed differs from the file's seed"
+    :other_purse => "--purse differs from your first purse in the file"
+  }
 }
 
 // The text ends with its closing brace, so no shorter part of it is a season.
@@ -25,7 +40,7 @@ pub fn encode(season: Season) -> Text {
   json.encode(Saved { seed: season.seed, purse: season.chosen_purse, steps: season.steps })
 }
 
-// Fails with a Flaw.
+// Fails with CantResume.
 pub fn restore(contents: [u8]) -> Season {
   claim every saved: Saved {
     if json.spells(contents, saved)
@@ -37,7 +52,7 @@ pub fn restore(contents: [u8]) -> Season {
   claim if succeeds { is_replayable(result) }
 
   saved = json.decode_saved<Saved>(contents) catch _ {
-    fail if contents.is_empty() { Flaw.empty } else { Flaw.not_a_season }
+    fail if contents.is_empty() { CantResume.empty } else { CantResume.not_a_season }
   }
 
   var season = Season(saved.seed, saved.purse)
@@ -46,7 +61,7 @@ pub fn restore(contents: [u8]) -> Season {
 
     season.play(step) catch _ {
       proof refusal_is_final(saved.seed, saved.purse, saved.steps, at + 1)
-      fail Flaw.refused_step
+      fail CantResume.refused_step
     }
   }
 
