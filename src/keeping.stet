@@ -1,7 +1,12 @@
-// The file in which a season is kept.
+// The file in which a season is kept, and the rules for when it's resumed and saved.
 import io
+import ./descent { OpeningGrains }
 import ./saves { CantResume }
 import ./season { Season }
+import ./season_scenes
+import ./season_session
+import ./seeds
+import ./session
 
 // No season comes near this size, and the limit stops a wrong file from filling the memory.
 const most_bytes = 1_000_000
@@ -21,7 +26,7 @@ pub type SeasonFile { path: Path, contents: List<u8>? = none }
 pub fn SeasonFile.new(path: Path) -> SeasonFile { SeasonFile { path } }
 
 // Returns none if there's no such file. Fails with CantResume.
-pub fn SeasonFile.load(edit self) -> Season? {
+fn SeasonFile.load(edit self) -> Season? {
   claim if succeeds and result is some(season) { saves.is_replayable(season) }
 
   contents = io.read(@path, most_bytes) catch e {
@@ -50,4 +55,40 @@ pub fn SeasonFile.save(edit self, season: Season) {
   }
 
   @contents = contents
+}
+
+// Resumes the file's season, or else starts a new one. Returns it with its first scene.
+pub fn open_season(seed: Int?, purse: OpeningGrains?, edit file: SeasonFile?) -> (Season, Text) {
+  claim if succeeds { saves.is_replayable(result.0) }
+
+  // New or resumed, the season opened with exactly the purse that was asked for.
+  claim if succeeds and purse is some(grains) { result.0.first_purse() == grains }
+
+  if edit file is some(kept) and kept.load() is some(season) {
+    if seed is not none and seed != season.seed { fail CantResume.other_seed }
+    if purse is some(grains) and grains != season.first_purse() { fail CantResume.other_purse }
+    return (season, season_scenes.resumption(season))
+  }
+
+  season = Season(seed else seeds.fresh(), purse)
+  if edit file is some(kept) { kept.save(season) }
+  (season, season_scenes.opening(season))
+}
+
+// Replies to a line, once any step that it took has been saved.
+pub fn answer(edit season: Season, edit file: SeasonFile?, line: Str) -> session.Reply {
+  require season.phase() != :over
+  proved require saves.is_replayable(season)
+  claim saves.is_replayable(season)
+
+  // If a line changes a kept season, there's no reply to show unless the change has been saved.
+  claim (file is none) == (old file is none)
+  claim if succeeds and file is not none and season != old season {
+    any SeasonFile.save(_, saved) returned _ { saved == season }
+  }
+
+  step_count = season.steps.size
+  reply = season_session.respond(edit season, line)
+  if season.steps.size > step_count and edit file is some(kept) { kept.save(season) }
+  reply
 }

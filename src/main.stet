@@ -11,9 +11,7 @@ import ./game { Game }
 import ./keeping { CantSave, SeasonFile }
 import ./saves { CantResume }
 import ./scenes
-import ./season { Season }
-import ./season_scenes
-import ./season_session
+import ./seeds
 import ./session
 
 // A quiet auction among sinking diatoms. Type help during the game for its rules.
@@ -34,9 +32,6 @@ fn explained(take error: cli.Error) -> cli.Error {
   cli.invalid("glass", "--purse has to be a whole number from 40 to 60")
 }
 
-// A fresh seed is kept short enough to type.
-const fresh_seeds = 1_000_000
-
 // The options that give the same deal again.
 fn deal_options(seed: Int, purse: OpeningGrains?) -> Text {
   if purse is some(grains) { "--seed {seed} --purse {grains}" } else { "--seed {seed}" }
@@ -55,50 +50,15 @@ fn converse(seed: Int, purse: OpeningGrains?) {
   })
 }
 
-// Resumes the file's season, or else starts a new one. Returns it with its first scene.
-fn open_season(seed: Int?, purse: OpeningGrains?, edit file: SeasonFile?) -> (Season, Text) {
-  claim if succeeds { saves.is_replayable(result.0) }
-
-  // New or resumed, the season opened with exactly the purse that was asked for.
-  claim if succeeds and purse is some(grains) { result.0.first_purse() == grains }
-
-  if edit file is some(kept) and kept.load() is some(season) {
-    if seed is not none and seed != season.seed { fail CantResume.other_seed }
-    if purse is some(grains) and grains != season.first_purse() { fail CantResume.other_purse }
-    return (season, season_scenes.resumption(season))
-  }
-
-  season = Season(seed else Random.below(fresh_seeds), purse)
-  if edit file is some(kept) { kept.save(season) }
-  (season, season_scenes.opening(season))
-}
-
-fn answer(edit season: Season, edit file: SeasonFile?, line: Str) -> session.Reply {
-  require season.phase() != :over
-  proved require saves.is_replayable(season)
-  claim saves.is_replayable(season)
-
-  // If a line changes a kept season, there's no reply to show unless the change has been saved.
-  claim (file is none) == (old file is none)
-  claim if succeeds and file is not none and season != old season {
-    any SeasonFile.save(_, saved) returned _ { saved == season }
-  }
-
-  step_count = season.steps.size
-  reply = season_session.respond(edit season, line)
-  if season.steps.size > step_count and edit file is some(kept) { kept.save(season) }
-  reply
-}
-
 // Plays until the season ends, the player leaves or the input runs out.
 fn converse_for_season(seed: Int?, purse: OpeningGrains?, take file: SeasonFile?) {
-  (opened, first_scene) = open_season(seed, purse, edit file)
+  (opened, first_scene) = keeping.open_season(seed, purse, edit file)
   var season = opened, input = io.stdin()
   again = deal_options(season.seed, season.chosen_purse)
   dialogue.closing_with("To play this season again, use --season {again}", () => {
     show(first_scene)
     while season.phase() != :over and dialogue.read_line(edit input) is some(line) {
-      reply = answer(edit season, edit file, line)
+      reply = keeping.answer(edit season, edit file, line)
       show(reply.text)
       if reply.is_finished { break }
     }
@@ -123,7 +83,7 @@ fn play(options: Options) {
   claim never uses Stdout except [io.write_stdout]
 
   if not options.season {
-    return converse(options.seed else Random.below(fresh_seeds), options.purse)
+    return converse(options.seed else seeds.fresh(), options.purse)
   }
 
   converse_for_season(
