@@ -4,9 +4,8 @@ import ./descent { OpeningGrains }
 import ./saves { CantResume }
 import ./season { Season }
 import ./season_scenes
-import ./season_session
 import ./seeds
-import ./session
+import ./session { Reply, Session }
 
 // No season comes near this size, and the limit stops a wrong file from filling the memory.
 const most_bytes = 1_000_000
@@ -75,20 +74,23 @@ pub fn open_season(seed: Int?, purse: OpeningGrains?, edit file: SeasonFile?) ->
   (season, season_scenes.opening(season))
 }
 
-// Replies to a line, once any step that it took has been saved.
-pub fn answer(edit season: Season, edit file: SeasonFile?, line: Str) -> session.Reply {
-  require season.phase() != :over
-  proved require saves.is_replayable(season)
-  claim saves.is_replayable(season)
+// Replies to a line, once any step that it took in a kept season has been saved.
+pub fn answer(edit session: Session, edit file: SeasonFile?, line: Str) -> Reply {
+  require not session.is_over()
+  proved require session.is_replayable()
+  claim session.is_replayable()
 
   // If a line changes a kept season, there's no reply to show unless the change has been saved.
   claim (file is none) == (old file is none)
-  claim if succeeds and file is not none and season != old season {
-    any SeasonFile.save(_, saved) returned _ { saved == season }
+  claim if succeeds and file is not none and old session is :season(_) and session != old session {
+    any SeasonFile.save(_, saved) returned _ { session == :season(saved) }
   }
 
-  step_count = season.steps.size
-  reply = season_session.respond(edit season, line)
-  if season.steps.size > step_count and edit file is some(kept) { kept.save(season) }
+  step_count = if session is :season(season) { season.steps.size } else { 0 }
+  reply = session.respond(line)
+  if session is :season(season) and season.steps.size > step_count and edit file is some(kept) {
+    kept.save(season)
+  }
+
   reply
 }

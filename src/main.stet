@@ -12,7 +12,7 @@ import ./keeping { CantSave, SeasonFile }
 import ./saves { CantResume }
 import ./scenes
 import ./seeds
-import ./session
+import ./session { Session }
 
 // A quiet auction among sinking diatoms. Type help during the game for its rules.
 data Options {
@@ -38,31 +38,30 @@ fn deal_options(seed: Int, purse: OpeningGrains?) -> Text {
 }
 
 // Plays until the game ends, the player leaves or the input runs out.
-fn converse(seed: Int, purse: OpeningGrains?) {
-  dialogue.closing_with("To fall this way again, use {deal_options(seed, purse)}", () => {
-    var game = Game(seed, purse), input = io.stdin()
-    show(scenes.opening(game))
-    while dialogue.read_line(edit input) is some(line) {
-      reply = session.respond(edit game, line)
+fn converse(take session: Session, take file: SeasonFile?, first_scene: Str, closing_line: Str) {
+  proved require session.is_replayable()
+
+  var input = io.stdin()
+  dialogue.closing_with(closing_line, () => {
+    show(first_scene)
+    while not session.is_over() and dialogue.read_line(edit input) is some(line) {
+      reply = keeping.answer(edit session, edit file, line)
       show(reply.text)
       if reply.is_finished { break }
     }
   })
 }
 
-// Plays until the season ends, the player leaves or the input runs out.
-fn converse_for_season(seed: Int?, purse: OpeningGrains?, take file: SeasonFile?) {
-  (opened, first_scene) = keeping.open_season(seed, purse, edit file)
-  var season = opened, input = io.stdin()
+fn play_single_fall(seed: Int, purse: OpeningGrains?) {
+  game = Game(seed, purse)
+  opening = scenes.opening(game)
+  converse(:single(game), none, opening, "To fall this way again, use {deal_options(seed, purse)}")
+}
+
+fn play_season(seed: Int?, purse: OpeningGrains?, take file: SeasonFile?) {
+  (season, first_scene) = keeping.open_season(seed, purse, edit file)
   again = deal_options(season.seed, season.chosen_purse)
-  dialogue.closing_with("To play this season again, use --season {again}", () => {
-    show(first_scene)
-    while season.phase() != :over and dialogue.read_line(edit input) is some(line) {
-      reply = keeping.answer(edit season, edit file, line)
-      show(reply.text)
-      if reply.is_finished { break }
-    }
-  })
+  converse(:season(season), file, first_scene, "To play this season again, use --season {again}")
 }
 
 fn play(options: Options) {
@@ -82,15 +81,11 @@ fn play(options: Options) {
   claim before dialogue.read_line(_) { last io.write_stdout returned _ }
   claim never uses Stdout except [io.write_stdout]
 
-  if not options.season {
-    return converse(options.seed else seeds.fresh(), options.purse)
+  if options.season {
+    play_season(options.seed, options.purse, options.keep.map(file => SeasonFile(file.path())))
+  } else {
+    play_single_fall(options.seed else seeds.fresh(), options.purse)
   }
-
-  converse_for_season(
-    options.seed,
-    options.purse,
-    options.keep.map(file => SeasonFile(file.path())),
-  )
 }
 
 // Plays, reports any failure and returns the exit code.

@@ -41,14 +41,22 @@ pub const help = """
   """
 
 // What a single fall begins with.
-pub fn opening(game: Game) -> Text { "{wrapped(introduction)}\n\n{first_scene(game)}" }
+pub fn opening(game: Game) -> Text {
+  require game.offer() is not none
+
+  "{wrapped(introduction)}\n\n{first_scene(game)}"
+}
 
 // Where everyone floats before the first auction, and the first offer.
 pub fn first_scene(game: Game) -> Text {
+  require game.offer() is not none
+
   "{story.positions(game.your_view().opening, none, 0)}\n\n{next_offer(game)}"
 }
 
 pub fn next_offer(game: Game) -> Text {
+  require game.offer() is not none
+
   view = game.your_view()
   offer = game.offer() else panic("the fall goes on")
   "{story.offering(view, offer)}\n\n{story.prompt(view.purse)}"
@@ -56,6 +64,8 @@ pub fn next_offer(game: Game) -> Text {
 
 // The seabed, and then this slide under the microscope.
 pub fn last_scene(game: Game, slide: Fall) -> Text {
+  require game.offer() is none
+
   ending = game.ending() else panic("the fall has ended")
   "{charts.confessions(ending)}\n\n{epilogue.under_the_microscope(ending.shells, slide)}"
 }

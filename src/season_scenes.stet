@@ -29,9 +29,11 @@ const beginnings: [Str; fall_count] = [
 
 pub const prompt_for_next = "Type next when you are ready to fall again."
 
-pub fn help() -> Text { "{scenes.help}\n\n{wrapped(rules)}\n\n{more_commands}" }
+pub const help: Text = "{scenes.help}\n\n{wrapped(rules)}\n\n{more_commands}"
 
 pub fn opening(season: Season) -> Text {
+  require season.phase() == :falling
+
   "{wrapped(scenes.introduction)}\n\n{wrapped(rules)}\n"
     + "Type standings at any time to see the points.\n\n{first_scene(season)}"
 }
@@ -52,6 +54,8 @@ pub fn resumption(season: Season) -> Text {
 
 // How the current fall begins.
 pub fn first_scene(season: Season) -> Text {
+  require season.phase() == :falling
+
   "{beginnings[season.current]}\n\n{scenes.first_scene(season.game())}"
 }
 

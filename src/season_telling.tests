@@ -5,7 +5,7 @@ import ./descent { Ending }
 import ./diatoms { Diatom }
 import ./ornaments { Shape, Stuff }
 import ./season { Season }
-import ./season_session
+import ./session { Session }
 import ./test_helpers/text { squeezed }
 
 const names: [Str; 5] = ["You", "Old Pillbox", "Needle", "Ribbon", "Little Moon"]
@@ -39,16 +39,16 @@ fn total(endings: [Ending], who: Diatom) -> (Int, Int) {
 // Runs the check on the scene that ends each fall, with the endings so far.
 fn after_many_falls(check: fn(Str, [Ending])) {
   for seed in 0..100 {
-    var season = Season(seed), rng = random.stream(seed, 1), endings = List<Ending>()
+    var session = Session.season(Season(seed))
+    var rng = random.stream(seed, 1)
+    var endings = List<Ending>()
     for _ in 0..5 {
       var scene = ""
-      while season.phase() == :falling {
-        scene = season_session.respond(edit season, "{rng.below(22)}").text
-      }
+      while session.game().offer() is not none { scene = session.respond("{rng.below(22)}").text }
 
-      endings.push(season.game().ending() else panic("the fall is over"))
+      endings.push(session.game().ending() else panic("the fall is over"))
       check(squeezed(scene), endings)
-      if endings.size < 5 { _ = season_session.respond(edit season, "next") }
+      if endings.size < 5 { _ = session.respond("next") }
     }
   }
 }

@@ -7,7 +7,7 @@ import ./game { Game }
 import ./ornaments { Ornament, Shape, Stuff }
 import ./purse { Move, Trick }
 import ./scenes
-import ./session
+import ./session { Session }
 import ./test_helpers/text { squeezed, typed }
 
 const names: [Str; 5] = ["you", "Old Pillbox", "Needle", "Ribbon", "Little Moon"]
@@ -17,18 +17,25 @@ const tricks: [Trick?; 3] = [none, :oil, :speck]
 data Transcript { scenes: List<Text>, watches: List<Text>, shells: List<Text>, ending: Ending }
 
 fn transcript(seed: Int) -> Transcript {
-  var game = Game(seed), rng = random.stream(seed, 1)
-  var scenes: List<Text> = [scenes.opening(game)], watches = List<Text>(), shells = List<Text>()
-  while game.offer() is not none {
-    watches.push(session.respond(edit game, "watch").text)
-    shells.push(session.respond(edit game, "shells").text)
-    held = game.your_view().purse
+  var session = Session.single(Game(seed)), rng = random.stream(seed, 1)
+  var scenes: List<Text> = [scenes.opening(session.game())]
+  var watches = List<Text>()
+  var shells = List<Text>()
+  while not session.is_over() {
+    watches.push(session.respond("watch").text)
+    shells.push(session.respond("shells").text)
+    held = session.game().your_view().purse
     trick = if held.can_trick() { tricks[rng.below(3)] } else { none }
     move = Move { bid: min(rng.below(26), held.grains), trick }
-    scenes.push(session.respond(edit game, typed(move)).text)
+    scenes.push(session.respond(typed(move)).text)
   }
 
-  Transcript { scenes, watches, shells, ending: game.ending() else panic("the game is over") }
+  Transcript {
+    scenes,
+    watches,
+    shells,
+    ending: session.game().ending() else panic("the game is over"),
+  }
 }
 
 // Runs the check on enough games to meet ties, shared places and empty purses.

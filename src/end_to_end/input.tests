@@ -3,7 +3,7 @@ import server/scenarios { becomes_true, read_file, remove_file, run_command, sta
 import ../game { Game }
 import ../purse { Move }
 import ../scenes
-import ../session
+import ../session { Session }
 import ../test_helpers/running {
   expect_resumes_at, play_kept, play_unkept, resume, season_7, season_lines, with_tool,
 }
@@ -17,9 +17,9 @@ test "every line goes to the game as it was typed, and every reply is printed" (
 ) with scenarios {
   lines =
     moves.flat_map(move => [Text("1o"), "", typed(move), "watch"]) + List.filled(12, Text("pass"))
-  var game = Game(seed), expected = scenes.opening(game)
+  var session = Session.single(Game(seed)), expected = scenes.opening(session.game())
   for line in lines {
-    if game.offer() is not none { expected += "\n" + session.respond(edit game, line).text }
+    if not session.is_over() { expected += "\n" + session.respond(line).text }
   }
 
   with_tool(() => {

@@ -1,7 +1,7 @@
 // A season that isn't kept, from the command line to the closing line.
 import server/scenarios { run_command }
 import ../season { Season }
-import ../season_session
+import ../session { Session }
 import ../test_helpers/fairness { expect_fair }
 import ../test_helpers/running { play_unkept, season_7, season_lines, with_tool }
 import ../test_helpers/text { lines_starting, ornaments_told, purses_told, squeezed }
@@ -18,11 +18,11 @@ test "a season of passes is dealt fairly, earns nothing and ends by itself" with
 }
 
 test "bidding 14 meets the same purses and ornaments as passing" with scenarios {
-  var season = Season(7), input = ""
-  while season.phase() != :over {
-    can_bid = season.game().your_view().purse.grains >= 14
-    line = if season.phase() == :waiting { "next" } else if can_bid { "14" } else { "pass" }
-    _ = season_session.respond(edit season, line)
+  var session = Session.season(Season(7)), input = ""
+  while not session.is_over() {
+    can_bid = session.game().your_view().purse.grains >= 14
+    line = if session.game().offer() is none { "next" } else if can_bid { "14" } else { "pass" }
+    _ = session.respond(line)
     input += "{line}\n"
   }
 
