@@ -1,7 +1,7 @@
 // Lines to and from the player.
 import io
 import system { FsError }
-import tasks
+import ./interruption
 
 pub data Unwritten { reason: FsError }
 
@@ -10,25 +10,13 @@ pub fn show(text: Str) {
   io.write_stdout("{text}\n") catch e { fail Unwritten { reason: e.reason } }
 }
 
-// Calls `talk`, and then shows the closing line, even if Ctrl-C has cut the talk short.
-pub inline fn closing_with<E>(closing_line: Str, talk: fn() fails E) {
-  // Ctrl-C cancels the task, which makes its next read, write or save fail.
-  talk() catch e {
-    if not tasks.is_canceled() { fail e }
-  }
-
-  as_cleanup(() => show("\n{closing_line}"))
-}
-
 // Returns none once the input has ended, or after Ctrl-C.
 pub fn read_line(edit input: io.Reader) -> Text? {
   // A line counts only once it has its line end.
   claim if succeeds and result is not none { wait_for_line returned true }
   claim before io.Reader.read_line(_, _) { last wait_for_line returned true }
 
-  // Ctrl-C is only noticed at a wait, and a line that has already arrived needs none.
-  if tasks.sleep(0s) != :woke { return none }
-
+  if interruption.poll() { return none }
   if wait_for_line(edit input) { return input.read_line().map(line => line.utf8_lossy()) }
   if not input.buffered().is_empty() {
     show("\nYour last line was unfinished, so it wasn't played.")

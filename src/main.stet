@@ -4,10 +4,10 @@ must not panic
 import cli
 import io
 import sockets { Signals }
-import tasks
 import ./descent { OpeningGrains }
 import ./dialogue { Unwritten, show }
 import ./game { Game }
+import ./interruption
 import ./keeping { CantSave, SeasonFile }
 import ./saves { CantResume }
 import ./scenes
@@ -42,14 +42,14 @@ fn converse(take session: Session, take file: SeasonFile?, first_scene: Str, clo
   proved require session.is_replayable()
 
   var input = io.stdin()
-  dialogue.closing_with(closing_line, () => {
+  interruption.with_closing(() => {
     show(first_scene)
     while not session.is_over() and dialogue.read_line(edit input) is some(line) {
       reply = keeping.answer(edit session, edit file, line)
       show(reply.text)
       if reply.is_finished { break }
     }
-  })
+  }, close: () => show("\n{closing_line}"))
 }
 
 fn play_single_fall(seed: Int, purse: OpeningGrains?) {
@@ -92,7 +92,9 @@ fn play(options: Options) {
 fn run(options: Options) -> u8 {
   play(options) catch e {
     // Ctrl-C came while the season's file was being opened, so there's nothing wrong with it.
-    if e is CantResume(:unreadable(_)) | CantSave(_) and tasks.is_canceled() { return 130 }
+    if e is CantResume(:unreadable(_)) | CantSave(_) and interruption.has_come() {
+      return interruption.exit_code
+    }
 
     if e is Unwritten { reason: :closed } {
       // Nobody is reading any more, so the program ends quietly, as any other would.
@@ -111,12 +113,7 @@ fn run(options: Options) -> u8 {
   0
 }
 
-// After Ctrl-C, the closing line waits this long for an output that nobody is reading.
-const closing_time = 5s
-
 pub fn main() -> u8 {
   options = cli.read<Options>("glass") catch e { return cli.report(explained(e)) }
-  (exit_code, received) = sockets.until_signal([:int], closing_time, () => run(options))
-  if received is some(signal) { Signals.exit_with_signal(signal) }
-  exit_code
+  interruption.catching(() => run(options))
 }
