@@ -4,11 +4,12 @@ must not panic
 import cli
 import io
 import sockets { Signals }
-import ./descent { OpeningGrains }
+import ./descent { OpeningGrains, fewest_opening_grains }
 import ./dialogue { Unwritten, show }
 import ./game { Game }
 import ./interruption
 import ./keeping { CantSave, SeasonFile }
+import ./purse { most_grains }
 import ./saves { CantResume }
 import ./scenes
 import ./seeds
@@ -22,14 +23,22 @@ data Options {
   keep: cli.File?,        // save the season in this file, or resume the one that's there
 } where season or keep is none, "--keep needs --season"
 
+const purse_option = "--purse"
+
 Options is cli.Cli {
-  seed as "--seed NUMBER", purse as "--purse N", keep as "--keep FILE"
+  seed as "--seed NUMBER", purse as "{purse_option} N", keep as "--keep FILE"
 }
 
-// Whatever is wrong with a purse, says which ones are allowed.
-fn explained(take error: cli.Error) -> cli.Error {
-  if error.name != "--purse" { return error }
-  cli.invalid("glass", "--purse has to be a whole number from 40 to 60")
+// cli has different messages for a value that's missing, malformed or out of range, and only the
+// last gives the range. A purse gets one message for all three, so they're found by its name.
+fn read_options() -> Options {
+  cli.read<Options>("glass") catch e {
+    if e.name != purse_option { fail e }
+    fail cli.invalid(
+      "glass",
+      "{e.name} has to be a whole number from {fewest_opening_grains} to {most_grains}",
+    )
+  }
 }
 
 // The options that give the same deal again.
@@ -114,6 +123,6 @@ fn run(options: Options) -> u8 {
 }
 
 pub fn main() -> u8 {
-  options = cli.read<Options>("glass") catch e { return cli.report(explained(e)) }
+  options = read_options() catch e { return cli.report(e) }
   interruption.catching(() => run(options))
 }
