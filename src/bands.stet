@@ -3,11 +3,7 @@ import random
 import ./descent { OpeningGrains }
 import ./diatoms { Diatom, Each }
 import ./purse { Grains }
-
-pub const fall_count = 5
-
-// Which of a season's falls, counting from 0.
-pub type Fall = Int where 0 <= it < fall_count
+import ./fall_index { fall_count }
 
 pub table Band | least: Grains | most: Grains {
   poorest      | 40            | 43

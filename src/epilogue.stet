@@ -1,9 +1,9 @@
 // Ages later, someone with a microscope describes each shell and chooses one.
-import ./bands { Fall, fall_count }
 import ./diatoms { Diatom, Each }
 import ./judging { Shell, is_chosen }
 import ./ornaments { Theme, finest_theme }
 import ./wording { capitalized, inventory, listed, name, names, wrapped }
+import ./fall_index { FallIndex, fall_count }
 
 // A season's five slides are one story, and a single fall has just the first.
 const settings: [Str; fall_count] = [
@@ -84,7 +84,7 @@ table farewells(are_you_chosen: Bool) -> [Str; fall_count] {
   ]
 }
 
-pub fn under_the_microscope(shells: Each<Shell>, slide: Fall) -> Text {
+pub fn under_the_microscope(shells: Each<Shell>, slide: FallIndex) -> Text {
   entries = Diatom.all.map(who => {
     "No. {Int(who) + 1} ({name(who)}): {specimens(who)[slide]}. {description(shells.of(who))}"
   })
@@ -130,7 +130,7 @@ fn walls(grains: Int) -> Text {
   }
 }
 
-fn verdict(shells: Each<Shell>, slide: Fall) -> Text {
+fn verdict(shells: Each<Shell>, slide: FallIndex) -> Text {
   chosen = Diatom.all.filter(who => is_chosen(shells, who))
   numbers = listed(chosen.map(who => "No. {Int(who) + 1}"))
   farewell = farewells(chosen.has(:you))[slide]

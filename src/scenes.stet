@@ -1,10 +1,10 @@
 // Puts together the scenes of one fall, whether it's played alone or in a season.
-import ./bands { Fall }
 import ./charts
 import ./epilogue
 import ./game { Game }
 import ./story
 import ./wording { wrapped }
+import ./fall_index { FallIndex }
 
 pub const introduction = "THE WEIGHT OF GLASS\n\n"
   + "You are a diatom, and you have begun to sink. Four others are going the same way: Old "
@@ -63,7 +63,7 @@ pub fn next_offer(game: Game) -> Text {
 }
 
 // The seabed, and then this slide under the microscope.
-pub fn last_scene(game: Game, slide: Fall) -> Text {
+pub fn last_scene(game: Game, slide: FallIndex) -> Text {
   require game.offer() is none
 
   ending = game.ending() else panic("the fall has ended")

@@ -1,9 +1,10 @@
 // Five falls, played one after another.
 import json { Json }
 import random
-import ./bands { Fall, fall_count }
+import ./bands
 import ./descent { Ending, OpeningGrains }
 import ./diatoms { Each }
+import ./fall_index { FallIndex, fall_count }
 import ./game { Game }
 import ./purse { Move }
 import ./scoring { Score }
@@ -23,7 +24,7 @@ pub type Season {
   pub readonly seed: Int,
   pub readonly chosen_purse: OpeningGrains?,
   pub readonly steps: List<Step> = [],
-  pub readonly current: Fall = 0,
+  pub readonly current: FallIndex = 0,
   falls: List<Game>,
 }
   claim @falls.size == fall_count and bands.is_fair(@falls.map(fall => fall.opening_grains()))

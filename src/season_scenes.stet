@@ -1,6 +1,6 @@
 // What a season tells around its falls, whose own scenes are in scenes.stet.
-import ./bands { fall_count }
 import ./charts
+import ./fall_index { fall_count }
 import ./scenes
 import ./season { Season }
 import ./standings
