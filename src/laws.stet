@@ -25,15 +25,15 @@ spec fn pull(turns: [Turn], at: Int, who: Diatom) -> Int {
 }
 
 // At every depth so far, everyone weighed their true weight plus any trick, and nothing else.
-pub proof fn sinking_follows_weight(fall: Descent, depth: Int, who: Diatom) {
-  require 0 <= depth <= fall.turns.size
+pub proof fn sinking_follows_weight(descent: Descent, depth: Int, who: Diatom) {
+  require 0 <= depth <= descent.turns.size
 
-  spec turns = fall.turns[..depth]
-  spec held = purses_after(fall.opening, turns).of(who)
-  claim held.grains == true_weight(fall.opening, turns, who)
-  claim held.weight() == true_weight(fall.opening, turns, who) + trick_weight(turns, who)
+  spec turns = descent.turns[..depth]
+  spec held = purses_after(descent.opening, turns).of(who)
+  claim held.grains == true_weight(descent.opening, turns, who)
+  claim held.weight() == true_weight(descent.opening, turns, who) + trick_weight(turns, who)
 
-  if depth > 0 { sinking_follows_weight(fall, depth - 1, who) }
+  if depth > 0 { sinking_follows_weight(descent, depth - 1, who) }
 }
 
 spec fn Descent.is_seen_truly(self, depth: Int, who: Diatom) -> Bool {
@@ -44,15 +44,15 @@ spec fn Descent.is_seen_truly(self, depth: Int, who: Diatom) -> Bool {
 }
 
 // In any game, at least one of any three sightings in a row is at a diatom's true weight.
-pub proof fn patience_shows_the_truth(fall: Descent, depth: Int, who: Diatom) {
-  require 0 <= depth <= fall.turns.size - 2
+pub proof fn patience_shows_the_truth(descent: Descent, depth: Int, who: Diatom) {
+  require 0 <= depth <= descent.turns.size - 2
 
-  claim fall.is_seen_truly(depth, who)
-    or fall.is_seen_truly(depth + 1, who)
-    or fall.is_seen_truly(depth + 2, who)
+  claim descent.is_seen_truly(depth, who)
+    or descent.is_seen_truly(depth + 1, who)
+    or descent.is_seen_truly(depth + 2, who)
 
   // If the purse holds the true weight at the first sighting, the next two turns settle the rest.
-  sinking_follows_weight(fall, depth, who)
+  sinking_follows_weight(descent, depth, who)
 }
 
 // The ornaments that a view credits to a diatom are those that it really won.

@@ -68,7 +68,10 @@ pub fn restore(contents: [u8]) -> Season {
   season
 }
 
-// Claims replay a season through these two. A proof takes a call that doesn't return for none.
+// Only `replayed` calls these two, which wrap `Season.new` and `Season.play`. A spec function can't
+// edit a season, so `after` returns the new one, or none if the step is refused. Both results are
+// optional because a recursive spec function can't assume that the code it calls returns. A proof
+// counts a call that doesn't return as none, and so can rely on the code's claims for any other.
 fn started(seed: Int, purse: OpeningGrains?) -> Season? { Season(seed, purse) }
 
 fn after(take season: Season, step: Step) -> Season? {

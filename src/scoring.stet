@@ -52,36 +52,39 @@ pub data Standing { points: Int, rings: Int }
 
 Standing is Ordered
 
-pub fn standing(falls: [Each<Score>], who: Diatom) -> Standing {
-  claim result.points == falls.sum(fall => fall.of(who).points)
-  claim result.rings == falls.count(fall => fall.of(who).has_ring)
+// A scorecard has a row of scores for each finished fall.
+pub fn standing(scorecard: [Each<Score>], who: Diatom) -> Standing {
+  claim result.points == scorecard.sum(scores => scores.of(who).points)
+  claim result.rings == scorecard.count(scores => scores.of(who).has_ring)
 
   Standing {
-    points: falls.sum(fall => fall.of(who).points),
-    rings: falls.count(fall => fall.of(who).has_ring),
+    points: scorecard.sum(scores => scores.of(who).points),
+    rings: scorecard.count(scores => scores.of(who).has_ring),
   }
 }
 
 // Those who are equal in points and rings win together.
-pub fn wins_season(falls: [Each<Score>], who: Diatom) -> Bool {
-  claim result == every other: Diatom { not is_ahead(standing(falls, other), standing(falls, who)) }
+pub fn wins_season(scorecard: [Each<Score>], who: Diatom) -> Bool {
+  claim result == every other: Diatom {
+    not is_ahead(standing(scorecard, other), standing(scorecard, who))
+  }
 
-  Diatom.all.all(other => standing(falls, other) <= standing(falls, who))
+  Diatom.all.all(other => standing(scorecard, other) <= standing(scorecard, who))
 }
 
 spec fn is_ahead(a: Standing, b: Standing) -> Bool {
   if a.points != b.points { a.points > b.points } else { a.rings > b.rings }
 }
 
-pub proof fn someone_wins(falls: [Each<Score>]) {
-  claim wins_season(falls, :you)
-    or wins_season(falls, :pillbox)
-    or wins_season(falls, :needle)
-    or wins_season(falls, :ribbon)
-    or wins_season(falls, :moon)
+pub proof fn someone_wins(scorecard: [Each<Score>]) {
+  claim wins_season(scorecard, :you)
+    or wins_season(scorecard, :pillbox)
+    or wins_season(scorecard, :needle)
+    or wins_season(scorecard, :ribbon)
+    or wins_season(scorecard, :moon)
 }
 
 // Everyone, with the leader first.
-pub fn ranking(falls: [Each<Score>]) -> List<Diatom> {
-  Diatom.all.sorted_by(who => (-standing(falls, who).points, -standing(falls, who).rings))
+pub fn ranking(scorecard: [Each<Score>]) -> List<Diatom> {
+  Diatom.all.sorted_by(who => (-standing(scorecard, who).points, -standing(scorecard, who).rings))
 }

@@ -1,26 +1,26 @@
-import ./test_helpers/sample_scores { fall_where, pair, season_of, three }
+import ./test_helpers/sample_scores { pair, scores_where, season_of, three }
 
-fn points_of(fall: Each<Score>) -> List<Int> { Diatom.all.map(who => Int(fall.of(who).points)) }
+fn points_of(scores: Each<Score>) -> List<Int> { Diatom.all.map(who => Int(scores.of(who).points)) }
 
-fn ringed(fall: Each<Score>) -> List<Diatom> { Diatom.all.filter(who => fall.of(who).has_ring) }
+fn ringed(scores: Each<Score>) -> List<Diatom> { Diatom.all.filter(who => scores.of(who).has_ring) }
 
-fn winners(falls: [Each<Score>]) -> List<Diatom> {
-  Diatom.all.filter(who => wins_season(falls, who))
+fn winners(scorecard: [Each<Score>]) -> List<Diatom> {
+  Diatom.all.filter(who => wins_season(scorecard, who))
 }
 
 test "a ring earns 5, and each richer companion with a strictly worse shell earns 1" {
-  fall = fall_where(ribbon: pair)
-  expect points_of(fall) == [2, 0, 7, 1, 0] and ringed(fall) == [:needle]
-  expect fall.you.outdid == [:pillbox, :moon]
+  scores = scores_where(ribbon: pair)
+  expect points_of(scores) == [2, 0, 7, 1, 0] and ringed(scores) == [:needle]
+  expect scores.you.outdid == [:pillbox, :moon]
 }
 
 test "a shared ring is worth 5 to each" {
-  fall = fall_where(ribbon: three)
-  expect points_of(fall) == [2, 0, 6, 6, 0] and ringed(fall) == [:needle, :ribbon]
+  scores = scores_where(ribbon: three)
+  expect points_of(scores) == [2, 0, 6, 6, 0] and ringed(scores) == [:needle, :ribbon]
 }
 
 test "a shell that's worse by just a grain counts as worse" {
-  expect fall_where(ribbon: Shell { ..pair, grains: 9 }).you.outdid == [:pillbox, :ribbon, :moon]
+  expect scores_where(ribbon: Shell { ..pair, grains: 9 }).you.outdid == [:pillbox, :ribbon, :moon]
 }
 
 test "equal points go to more rings, and those still equal share the season" {
@@ -35,5 +35,5 @@ test "points count before rings" {
 test "the ranking has the leader first, by points and then rings" {
   expect ranking(season_of([0, 0, 7, 4, 1], [5, 5, 2, 0, 0]))
     == [:needle, :you, :pillbox, :ribbon, :moon]
-  expect ranking([fall_where(ribbon: pair)]) == [:needle, :you, :ribbon, :pillbox, :moon]
+  expect ranking([scores_where(ribbon: pair)]) == [:needle, :you, :ribbon, :pillbox, :moon]
 }

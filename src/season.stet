@@ -25,16 +25,16 @@ pub type Season {
   pub readonly chosen_purse: OpeningGrains?,
   pub readonly steps: List<Step> = [],
   pub readonly current: FallIndex = 0,
-  falls: List<Game>,
+  games: List<Game>,
 }
-  claim @falls.size == fall_count and bands.is_fair(@falls.map(fall => fall.opening_grains()))
+  claim @games.size == fall_count and bands.is_fair(@games.map(game => game.opening_grains()))
 
   // The player opens with exactly the purse that was asked for.
-  claim if @chosen_purse is some(grains) { @falls[0].opening_grains().you == grains }
+  claim if @chosen_purse is some(grains) { @games[0].opening_grains().you == grains }
 
   // The falls are played in order, and each to its end.
-  claim every at, fall in @falls {
-    (at >= @current or fall.offer() is none) and (at <= @current or fall.is_untouched())
+  claim every at, game in @games {
+    (at >= @current or game.offer() is none) and (at <= @current or game.is_untouched())
   }
 
 // All chance is settled here, so no move can change a later fall.
@@ -42,28 +42,28 @@ pub fn Season.new(seed: Int, chosen_purse: OpeningGrains? = none) -> Season {
   claim result.seed == seed and result.chosen_purse == chosen_purse and result.steps.is_empty()
   claim result.current == 0 and result.game().is_untouched()
 
-  var rng = random.new(seed), falls = List<Game>()
+  var rng = random.new(seed), games = List<Game>()
   var dealt = bands.deal(edit rng)
   if chosen_purse is some(grains) { dealt = bands.with_first_purse(dealt, grains) }
   for at, purses in dealt {
-    invariant falls.size == at and every done in 0..at {
-      falls[done].opening_grains() == dealt[done] and falls[done].is_untouched()
+    invariant games.size == at and every done in 0..at {
+      games[done].opening_grains() == dealt[done] and games[done].is_untouched()
     }
 
-    falls.push(Game.starting_with(purses, edit rng))
+    games.push(Game.starting_with(purses, edit rng))
   }
 
-  Season { seed, chosen_purse, falls }
+  Season { seed, chosen_purse, games }
 }
 
 // The fall that's being played, or else the one that has just ended.
-pub fn Season.game(self) -> read Game { @falls[@current] }
+pub fn Season.game(self) -> read Game { @games[@current] }
 
 // What the player opened the first fall with, whether it was chosen or dealt.
 pub fn Season.first_purse(self) -> Int {
-  claim result == @falls[0].opening_grains().you
+  claim result == @games[0].opening_grains().you
 
-  @falls[0].your_view().opening.own_weight
+  @games[0].your_view().opening.own_weight
 }
 
 pub fn Season.phase(self) -> Phase {
@@ -87,8 +87,8 @@ pub spec fn Season.follows(self, before: Season, step: Step) -> Bool {
     and match step {
       :move(move) => @current == before.current
         and @game().follows(before.game(), move)
-        and every at in 0..fall_count { at == @current or @falls[at] == before.falls[at] }
-      :next => @current == before.current + 1 and @falls == before.falls
+        and every at in 0..fall_count { at == @current or @games[at] == before.games[at] }
+      :next => @current == before.current + 1 and @games == before.games
     }
 }
 
@@ -98,7 +98,7 @@ pub fn Season.play(edit self, step: Step) {
   claim if succeeds { @follows(old self, step) } else { identical(self, old self) }
 
   match (step, @phase()) {
-    (:move(move), :falling) => @falls[@current].play(move)
+    (:move(move), :falling) => @games[@current].play(move)
     (:next, :waiting) => @current += 1
     else => fail OutOfTurn {}
   }
@@ -110,11 +110,11 @@ pub fn Season.play(edit self, step: Step) {
 pub fn Season.scores(self) -> List<Each<Score>> {
   claim result.size == @current + if @phase() == :falling { 0 } else { 1 }
   claim every at, scores in result {
-    @falls[at].ending() is some(ending) and scores == scores_of(ending)
+    @games[at].ending() is some(ending) and scores == scores_of(ending)
   }
 
   finished = @current + if @phase() == :falling { 0 } else { 1 }
-  @falls[..finished].map(fall => scores_of(fall.ending() else panic("this fall has ended")))
+  @games[..finished].map(game => scores_of(game.ending() else panic("this fall has ended")))
 }
 
 fn scores_of(ending: Ending) -> Each<Score> {

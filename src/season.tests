@@ -84,6 +84,6 @@ test "a fall whose purses stay has its usual whims and currents" (
   grains: OpeningGrains,
 ) {
   (usual, chosen) = (Season(seed), Season(seed, grains))
-  expect [1, 2, 3, 4].count(at => chosen.falls[at] == usual.falls[at]) >= 3
-  expect Season(seed, usual.game().your_view().purse.grains).falls == usual.falls
+  expect [1, 2, 3, 4].count(at => chosen.games[at] == usual.games[at]) >= 3
+  expect Season(seed, usual.game().your_view().purse.grains).games == usual.games
 }

@@ -5,9 +5,9 @@ import ./scoring { Score, ranking, ring_points, standing, wins_season }
 import ./wording { capitalized, name, names, wrapped }
 
 // What everyone earned in one fall, and why.
-pub fn earnings(fall: Each<Score>) -> Text {
+pub fn earnings(scores: Each<Score>) -> Text {
   lines = Diatom.all.map(who => {
-    score = fall.of(who)
+    score = scores.of(who)
     verb = if who == :you { "earn" } else { "earns" }
     "{capitalized(name(who))} {verb} {score.points.with_noun("point")}: {reasons(score)}."
   })
@@ -25,16 +25,16 @@ fn reasons(score: Score) -> Text {
   if score.has_ring { "{ring}, and {outdoing}" } else { outdoing }
 }
 
-pub fn chart(falls: [Each<Score>]) -> Text {
-  numbers = List.filled_by(falls.size, at => "Fall {at + 1}")
+pub fn chart(scorecard: [Each<Score>]) -> Text {
+  numbers = List.filled_by(scorecard.size, at => "Fall {at + 1}")
   var rows: List<List<Text>> = [[Text("Standings")] + numbers + ["Rings", "Total"]]
-  for who in ranking(falls) {
-    so_far = standing(falls, who)
-    cells = falls.map(fall => cell(fall.of(who)))
+  for who in ranking(scorecard) {
+    so_far = standing(scorecard, who)
+    cells = scorecard.map(scores => cell(scores.of(who)))
     rows.push([capitalized(name(who))] + cells + ["{so_far.rings}", "{so_far.points}"])
   }
 
-  key = if falls.is_empty() {
+  key = if scorecard.is_empty() {
     "No fall has ended yet."
   } else {
     "Each fall has the opening purse, and then the points. A star marks a ring."
@@ -51,9 +51,9 @@ const last_page = "~ The last page ~\n"
   + "She lays the five slides side by side on the sill, and adds up her columns twice. It isn't "
   + "only the rings that she counts, but what each one made of what it was given."
 
-pub fn closing_scene(falls: [Each<Score>]) -> Text {
-  winners = Diatom.all.filter(who => wins_season(falls, who))
-  best = standing(falls, winners.first() else panic("someone wins"))
+pub fn closing_scene(scorecard: [Each<Score>]) -> Text {
+  winners = Diatom.all.filter(who => wins_season(scorecard, who))
+  best = standing(scorecard, winners.first() else panic("someone wins"))
   tally = "{best.points.with_noun("point")} and {best.rings.with_noun("ring")}"
   outcome = match winners {
     [:you] => "You win the season, with {tally}."
@@ -61,7 +61,7 @@ pub fn closing_scene(falls: [Each<Score>]) -> Text {
     else => "{capitalized(names(winners))} share the season, with {tally} each."
   }
 
-  is_close = Diatom.all.count(who => standing(falls, who).points == best.points) > winners.size
+  is_close = Diatom.all.count(who => standing(scorecard, who).points == best.points) > winners.size
   tie_break = if is_close { "The best totals are equal, so the rings decide. " } else { "" }
   farewell = if winners.has(:you) {
     "She copies you onto the first page of her book, where the light will always fall."

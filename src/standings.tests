@@ -1,8 +1,8 @@
-import ./test_helpers/sample_scores { fall_where, pair, season_of, three }
+import ./test_helpers/sample_scores { pair, scores_where, season_of, three }
 import ./test_helpers/text { squeezed }
 
 test "everyone is told what they earned, and why" {
-  expect earnings(fall_where(ribbon: pair)) == """
+  expect earnings(scores_where(ribbon: pair)) == """
     You earn 2 points: 2 for outdoing Old Pillbox and Little Moon, who began
     richer.
     Old Pillbox earns 0 points: no ring, and no richer companion outdone.
@@ -15,7 +15,7 @@ test "everyone is told what they earned, and why" {
 }
 
 test "the chart has each finished fall's purses and points, with the leader first" {
-  expect chart([fall_where(ribbon: pair), fall_where(ribbon: three)]) == """
+  expect chart([scores_where(ribbon: pair), scores_where(ribbon: three)]) == """
     Standings    Fall 1  Fall 2  Rings  Total
     Needle       50 +7*  50 +6*  2      13
     Ribbon       55 +1   55 +6*  1      7

@@ -1,4 +1,4 @@
-// Names and small pieces of English that the story and the epilogue share.
+// Names and small pieces of English for any module that writes to the player.
 import unicode/wrapping
 import ./diatoms { Diatom }
 import ./ornaments { Ornament }

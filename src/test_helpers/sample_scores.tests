@@ -9,7 +9,7 @@ pub const pair = Shell { ornaments: [rim_of_spines, rim_of_pores], grains: 10 }
 pub const three = Shell { ornaments: [rim_of_spines, rim_of_pores, rim_of_beads], grains: 2 }
 
 // Scores a fall in which Needle has a set of three, and you have a pair.
-pub fn fall_where(ribbon: Shell) -> Each<Score> {
+pub fn scores_where(ribbon: Shell) -> Each<Score> {
   purses: Each<Grains> = Each { you: 42, pillbox: 45, needle: 50, ribbon: 55, moon: 59 }
   shells = Each {
     you: pair,
