@@ -37,7 +37,8 @@ pub type Descent { opening: Each<Purse>, lots: List<Lot>, turns: List<Turn> = []
     turn.ornament == @lots[at].ornament and keeps_rules(turn, purses_after(@opening, @turns[..at]))
   }
 
-spec fn purses_after(opening: Each<Purse>, turns: [Turn]) -> Each<Purse> {
+// This isn't a method, since Descent's own claim uses it and can't pass itself to a call.
+pub spec fn purses_after(opening: Each<Purse>, turns: [Turn]) -> Each<Purse> {
   if turns.size == 0 { opening } else { turns[turns.size - 1].purses }
 }
 
@@ -77,11 +78,7 @@ pub fn Descent.starting_with(purses: Each<Grains>, edit rng: random.Rng) -> Desc
 // What really happened so far. Only claims can read these.
 pub spec fn Descent.history(self) -> [Turn] { @turns }
 
-pub spec fn Descent.purses_at(self, depth: Int) -> Each<Purse> {
-  require 0 <= depth <= @turns.size
-
-  if depth == 0 { @opening } else { @turns[depth - 1].purses }
-}
+pub spec fn Descent.opening_purses(self) -> Each<Purse> { @opening }
 
 pub spec fn Descent.opening_grains(self) -> Each<Grains> { Each.by(who => @opening.of(who).grains) }
 

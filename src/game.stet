@@ -1,6 +1,6 @@
 // A whole game, in which the player's move meets those of the four rivals.
 import random
-import ./descent { Descent, Ending, OpeningGrains, Turn }
+import ./descent { Descent, Ending, OpeningGrains, Turn, purses_after }
 import ./diatoms { Diatom, Each }
 import ./purse { Grains, Move, Purse }
 import ./rivals { Whim }
@@ -11,8 +11,9 @@ pub type Game { descent: Descent, whims: List<Each<Whim>> }
 
   // The rivals have kept their habits at every depth, whatever the seed and the player's moves.
   claim every at, turn in @descent.history() {
+    before = purses_after(@descent.opening_purses(), @descent.history()[..at])
     pillbox_keeps_habit(turn.moves.pillbox, is_after_oil(@descent.history(), at))
-      and needle_keeps_habit(turn.moves.needle, @descent.purses_at(at))
+      and needle_keeps_habit(turn.moves.needle, before)
       and turn.moves.ribbon.trick is none
   }
 
@@ -104,7 +105,10 @@ pub fn Game.play(edit self, yours: Move) {
 
   // The habits hold for these moves, by what really happened and not just by what the rivals saw.
   prove pillbox_keeps_habit(moves.pillbox, is_after_oil(@descent.history(), @descent.depth()))
-  prove needle_keeps_habit(moves.needle, @descent.purses_at(@descent.depth()))
+  prove needle_keeps_habit(
+    moves.needle,
+    purses_after(@descent.opening_purses(), @descent.history()),
+  )
 
   @descent.play(moves)
 }

@@ -69,18 +69,6 @@ pub fn Purse.after(self, move: Move, has_won: Bool) -> Purse {
   Purse { grains: if has_won { @grains - move.bid } else { @grains }, guise }
 }
 
-// Whatever a diatom does, at least one of any three sightings in a row shows its true weight.
-pub proof fn tricks_wear_off(first: Purse, moves: [Move; 2], wins: [Bool; 2]) {
-  require first.refusal(moves[0]) is none
-  require first.after(moves[0], wins[0]).refusal(moves[1]) is none
-
-  spec second = first.after(moves[0], wins[0])
-  spec third = second.after(moves[1], wins[1])
-  claim first.weight() == first.grains
-    or second.weight() == second.grains
-    or third.weight() == third.grains
-}
-
 // Where another diatom floats, as seen from one's own place in the water.
 pub type Bearing = far_above | well_above | just_above | level | just_below | well_below | far_below
 

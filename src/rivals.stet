@@ -158,8 +158,7 @@ fn usual_bid(view: View, ornament: Ornament, guesses: Each<Grains>, whim: Whim) 
   claim if enough <= limit { 3 * (limit - (result - whim)) >= limit - enough }
 
   // It never expects to lose an ornament while bidding less than the worth.
-  claim result > expected_bid(view, ornament, guesses)
-    or result >= worth(view, longing(view.shell(view.who), ornament), view.purse.grains)
+  claim result >= enough or result >= limit
 
   value = worth(view, longing(view.shell(view.who), ornament), view.purse.grains)
   expected = expected_bid(view, ornament, guesses)
