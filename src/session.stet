@@ -219,7 +219,6 @@ pub fn reply_tells_no_secret(edit a: Session, edit b: Session, line: Str) -> Pro
 
   reply_a = a.respond(line)
   reply_b = b.respond(line)
-  prove if seem_the_same(a, b) and commands.parse(line) returns :next { reply_a == reply_b }
   prove if seem_the_same(a, b) and commands.parse(line) returns :move(_) { reply_a == reply_b }
   proof_only(reply_a == reply_b or not seem_the_same(a, b))
 }
