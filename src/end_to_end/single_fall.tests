@@ -73,6 +73,43 @@ test "quitting gives away nothing but the seed" with scenarios {
   })
 }
 
+test "the example in README.md goes as it's shown" with scenarios {
+  with_tool(() => {
+    expect run_command("--seed 7", input: "20 oil\nquit\n").stdout.ends_with("""
+      Old Pillbox drifts well above you, edged with sun.
+      Needle hangs just below you, in your small shadow.
+      Ribbon and Little Moon turn well below you, green with distance.
+
+      ~ 5 meters down (1 of 12) ~
+      The sun lies in pieces on the roof of the sea. Every piece finds you.
+
+      Here is a fan of pores, fine enough to sieve the light.
+      Farther down glimmers a rim of pores.
+
+      You have 54 grains. Your bid? (You may add oil or speck.)
+
+      The fan of pores is yours, for 20 grains. It fits as if it had grown there.
+      You draw in a drop of oil, and grow light.
+
+      Old Pillbox, Needle, Ribbon and Little Moon hang far below you, sparks in the
+      deep.
+
+      ~ 20 meters down (2 of 12) ~
+      Red is the first color to leave. Nobody sees it go.
+
+      Here is a rim of pores, a ring of windows for a round house. It would make a
+      pair for you.
+      Farther down glimmers a rim of beads.
+
+      You have 34 grains. The oil holds you up. Your bid?
+      You let go, and the water carries you on.
+
+      To fall this way again, use --seed 7
+
+      """)
+  })
+}
+
 test "help lists none of a season's commands" with scenarios {
   with_tool(() => {
     help = play_unkept("--seed 7", "help\n").trim_prefix(play_unkept("--seed 7", ""))
