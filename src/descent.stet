@@ -100,6 +100,8 @@ pub fn Descent.offer(self) -> Offer? {
 
 fn Descent.purses(self) -> Each<Purse> { @turns.last()?.purses else @opening }
 
+pub fn Descent.purse_of(self, who: Diatom) -> Purse { @purses().of(who) }
+
 pub spec fn Descent.last_turn(self) -> Turn {
   require @turns.size > 0
 

@@ -74,6 +74,13 @@ pub fn Game.offer(self) -> Offer? { @descent.offer() }
 
 pub fn Game.your_view(self) -> View { @descent.view(:you) }
 
+// The purse in your view, without the cost of recalling every sighting.
+pub fn Game.your_purse(self) -> Purse {
+  claim result == @your_view().purse
+
+  @descent.purse_of(:you)
+}
+
 pub fn Game.ending(self) -> Ending? { @descent.ending() }
 
 // Whether this is `before` after exactly one more auction, in which the player made this move.

@@ -9,7 +9,6 @@ import ./season { OutOfTurn, Season, Step }
 import ./season_scenes
 import ./standings
 import ./story
-import ./view { View }
 
 // What is being played: a single fall, or a season.
 pub type Session = single(Game) | season(Season)
@@ -59,31 +58,30 @@ pub fn Session.respond(edit self, line: Str) -> Reply {
   // Only quitting or the last seabed ends the conversation.
   claim result.is_finished == (commands.parse(line) returns :quit or @is_over())
 
-  seen = @game().your_view()
   command = commands.parse(line) catch slip {
-    return @ask_again(seen, if @is_falling() { slip_message(slip) } else { between_falls })
+    return @ask_again(if @is_falling() { slip_message(slip) } else { between_falls })
   }
 
   match command {
-    :move(move) => @play(seen, :move(move))
-    :shells => @ask_again(seen, "\n{charts.shells(seen)}\n")
-    :watch => @ask_again(seen, "\n{charts.sightings(seen)}\n")
-    :help => @ask_again(seen, "\n{@help()}\n")
+    :move(move) => @play(:move(move))
+    :shells => @ask_again("\n{charts.shells(@game().your_view())}\n")
+    :watch => @ask_again("\n{charts.sightings(@game().your_view())}\n")
+    :help => @ask_again("\n{@help()}\n")
     :quit => Reply { text: "You let go, and the water carries you on.", is_finished: true }
-    :standings if self is :season(season) =>
-      @ask_again(seen, "\n{standings.chart(season.scores())}\n")
-    :next if self is :season(_) => @play(seen, :next)
+    :standings if self is :season(season) => @ask_again("\n{standings.chart(season.scores())}\n")
+    :next if self is :season(_) => @play(:next)
     // A single fall has no use for a season's words.
-    :standings | :next => @ask_again(seen, slip_message(:not_understood))
+    :standings | :next => @ask_again(slip_message(:not_understood))
   }
 }
 
-// Takes the step and tells what follows, or else says why it's refused. `seen` is from before it.
-fn Session.play(edit self, seen: View, step: Step) -> Reply {
+// Takes the step and tells what follows, or else says why it's refused.
+fn Session.play(edit self, step: Step) -> Reply {
   require not @is_over()
 
+  before = @game().your_view()
   @advance(step) catch e {
-    return @ask_again(seen, match e {
+    return @ask_again(match e {
       Refusal(refusal) => refusal_message(refusal)
       OutOfTurn(_) => if step == :next { during_a_fall } else { between_falls }
     })
@@ -93,7 +91,7 @@ fn Session.play(edit self, seen: View, step: Step) -> Reply {
     return Reply { text: "\n{season_scenes.first_scene(season)}" }
   }
 
-  aftermath = story.aftermath(seen, @game().your_view())
+  aftermath = story.aftermath(before, @game().your_view())
   scene = if @is_falling() { scenes.next_offer(@game()) } else { @last_scene() }
   Reply { text: "\n{aftermath}\n\n{scene}", is_finished: @is_over() }
 }
@@ -143,12 +141,10 @@ fn Session.help(self) -> Str {
   }
 }
 
-fn Session.ask_again(self, seen: View, message: Str) -> Reply {
-  Reply { text: "{message}\n{@prompt(seen)}" }
-}
+fn Session.ask_again(self, message: Str) -> Reply { Reply { text: "{message}\n{@prompt()}" } }
 
-fn Session.prompt(self, seen: View) -> Text {
-  if @is_falling() { story.prompt(seen.purse) } else { season_scenes.prompt_for_next }
+fn Session.prompt(self) -> Text {
+  if @is_falling() { story.prompt(@game().your_purse()) } else { season_scenes.prompt_for_next }
 }
 
 const between_falls = "There's nothing to bid for now. Try next, standings, watch, shells or help."

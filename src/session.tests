@@ -64,8 +64,6 @@ test "any game is told to its end in lines that fit a terminal" (seed: Int, move
 
 fn Session.say(edit self, line: Str) -> Text { @respond(line).text }
 
-fn Session.current_prompt(self) -> Text { @prompt(@game().your_view()) }
-
 fn Session.phase(self) -> season.Phase {
   :season(played) = self else panic("this is a season")
   played.phase()
@@ -106,12 +104,12 @@ test "after next I'm seen at my true weight with an empty shell, and may take a 
 
 test "all through a fall, next is refused and the standings stay as they were" {
   var session = after_first_fall()
-  chart = session.say("standings").trim_suffix(session.current_prompt())
+  chart = session.say("standings").trim_suffix(session.prompt())
   _ = session.say("next")
   for _ in 0..12 {
     before = copy session
-    expect session.say("next") == "{during_a_fall}\n{session.current_prompt()}"
-    expect session.say("standings") == "{chart}{session.current_prompt()}"
+    expect session.say("next") == "{during_a_fall}\n{session.prompt()}"
+    expect session.say("standings") == "{chart}{session.prompt()}"
     expect session == before
     _ = session.say("3")
   }
